@@ -1,0 +1,45 @@
+// A piece of guidance, in one language.
+import json { Json }
+import ./language { Language }
+
+// An id is unique in the whole store, so each translation has its own.
+pub type DocumentId = Text
+  where not it.is_blank() and not it.has_controls(), "can't be blank or have control characters"
+
+pub data Document { id: DocumentId, language: Language, title: Text = "", text: Text }
+
+// A document as people exchange it, whose language tag may be in either case.
+data DocumentJson is Json { id: DocumentId, language: Text, title: Text = "", text: Text }
+
+pub data InvalidDocument { reason: Text }
+
+pub fn Document.from_json(line: [u8]) -> Document {
+  given = json.decode_strict<DocumentJson>(line) catch e { fail InvalidDocument { reason: "{e}" } }
+  tag = language.parse(given.language)
+    else fail InvalidDocument { reason: "\"{given.language}\" isn't a language tag" }
+  Document { id: given.id, language: tag, title: given.title, text: given.text }
+}
+
+pub fn Document.to_json(self) -> Text {
+  json.encode(DocumentJson { id: @id, language: @language, title: @title, text: @text })
+}
+
+expect Document.from_json(`{"id":"a","language":"pt-BR","text":"Olá"}`)
+  == Document { id: "a", language: "pt-br", text: "Olá" }
+
+test "a document needs an id, a language and a text, and has nothing else but a title" {
+  line = each(
+    `{"id":" ","language":"en","text":""}`,
+    `{"id":"a\nb","language":"en","text":""}`,
+    `{"id":"a","language":"","text":""}`,
+    `{"id":"a","language":"en"}`,
+    `{"id":"a","language":"en","text":"","titel":"Rent"}`,
+  )
+
+  expect Document.from_json(line) fails InvalidDocument { .. }
+}
+
+test "a document reads back from its JSON" (title: Text, text: Text) {
+  document = Document { id: "a", language: "en", title, text }
+  expect Document.from_json(document.to_json()) == document
+}

@@ -1,0 +1,59 @@
+// Small documents and rule files to generate, with so few words that they often overlap.
+import ./document { Document, DocumentId }
+import ./language { Language }
+import ./rules { Rules }
+
+pub table SampleLanguage | tag: Language {
+  english                | "en"
+  spanish                | "es"
+}
+
+pub table SampleWord | text: Str {
+  the                | "The"
+  form               | "form"
+  forms              | "forms,"
+  mail               | "mail"
+  email              | "e-mail"
+  child              | "child"
+  childcare          | "Childcare"
+  housing            | "住房"
+  room               | "房"
+  dash               | "—"
+}
+
+pub table SampleRule | lines: Str {
+  ignore_the         | "[en]\nignore the"
+  plurals            | "[en]\nending s"
+  spanish_plurals    | "[es]\nending s"
+  keep_forms         | "[en]\nkeep forms"
+  hyphens            | "[en es]\njoin -"
+  compound           | "[en]\nsplit childcare = child care"
+  dictionary         | "[en es]\nword 住房"
+  unused             | "[en]\nignore whom"
+}
+
+pub data SampleDocument { language: SampleLanguage, title: SampleWord?, words: List<SampleWord> }
+
+pub fn text_of(words: [SampleWord]) -> Text { words.map(word => word.text).join(" ") }
+
+pub fn source_of(lines: [SampleRule]) -> Text { lines.map(rule => rule.lines).join("\n") }
+
+pub fn rules_of(lines: [SampleRule]) -> Rules { rules.parse(source_of(lines)) }
+
+pub fn SampleDocument.named(self, id: DocumentId) -> Document {
+  title = @title.map(word => word.text) else ""
+  Document { id, language: @language.tag, title, text: text_of(@words) }
+}
+
+pub fn documents_of(samples: [SampleDocument]) -> List<Document> {
+  List.filled_by(samples.size, at => samples[at].named("d{at}"))
+}
+
+pub fn english(id: DocumentId, text: Str) -> Document { Document { id, language: "en", text } }
+
+// A document's terms, worked out with no index.
+pub fn plain_terms(document: Document, tables: Rules) -> List<Text> {
+  "{document.title} {document.text}".words()
+    .list()
+    .flat_map(word => { tables.terms(document.language, word) })
+}
