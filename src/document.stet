@@ -1,4 +1,5 @@
 // A piece of guidance, in one language.
+import bytes { Bytes }
 import json { Json }
 import ./language { Language }
 
@@ -6,7 +7,7 @@ import ./language { Language }
 pub type DocumentId = Text
   where not it.is_blank() and not it.has_controls(), "can't be blank or have control characters"
 
-pub data Document { id: DocumentId, language: Language, title: Text = "", text: Text }
+pub data Document is Bytes { id: DocumentId, language: Language, title: Text = "", text: Text }
 
 // A document as people exchange it, whose language tag may be in either case.
 data DocumentJson is Json { id: DocumentId, language: Text, title: Text = "", text: Text }

@@ -1,17 +1,21 @@
 // A segment: some documents, indexed under one rule version. It never changes once it's sealed.
+import bytes { Bytes }
 import ./analysis
 import ./document { Document }
 import ./language { Language }
 import ./rules { Rules, Version }
 
+// No two segments of a store ever have the same number.
+pub type SegmentNumber = Int where it >= 1
+
 // A document's position in its segment.
 pub type Slot = Size
 
 // An original word, the terms that it was indexed as, and the documents that have it.
-pub data Word { language: Language, spelling: Text, terms: List<Text>, slots: List<Slot> }
+pub data Word is Bytes { language: Language, spelling: Text, terms: List<Text>, slots: List<Slot> }
 
 // Where a term occurs. A slot is listed once for each occurrence, in ascending order.
-pub data Postings { language: Language, term: Text, occurrences: List<Slot> }
+pub data Postings is Bytes { language: Language, term: Text, occurrences: List<Slot> }
 
 pub data Segment {
   built_with: Version,
