@@ -1,0 +1,84 @@
+// The store's table of contents. Segments never change, so one may hold copies of documents that
+// have since been replaced, removed or reindexed. The catalog says which copy of each is current.
+import bytes { Bytes }
+import ./document { DocumentId }
+import ./language { Language }
+import ./rules { Version }
+import ./segment { Segment, SegmentNumber, Slot }
+
+// Where a document's current copy is, and what ranking needs to know about it.
+pub data Home { segment: SegmentNumber, slot: Slot, language: Language, length: Size }
+
+pub data Entry {
+  built_with: Version,
+  version: Version,  // the rules by which a query is read for this segment
+  slots: Size,
+}
+
+pub type Catalog {
+  pub readonly version: Version,  // the latest rules
+  pub readonly segments: Map<SegmentNumber, Entry>,
+  pub readonly homes: Map<DocumentId, Home>,
+  pub readonly next_segment: SegmentNumber,
+}
+  // Every current document is in a segment that's searched.
+  claim every _, home in @homes { @segments.has(home.segment) }
+  // A new segment never takes the number of one that's in use.
+  claim every number, _ in @segments { number < @next_segment }
+
+pub Catalog is Bytes { is_saved = true }
+
+pub fn Catalog.new() -> Catalog {
+  Catalog { version: 1, segments: Map(), homes: Map(), next_segment: 1 }
+}
+
+// Makes a new segment the home of its documents, in place of any copies that the store had.
+pub fn Catalog.admit(edit self, sealed: Segment) {
+  require sealed.built_with == @version
+
+  // Each of its documents is found there from now on, and no other document is touched.
+  claim every document in sealed.documents {
+    @homes.get(document.id) is some(home)
+      and home.segment == old @next_segment
+      and sealed.documents.get(home.slot)?.id == document.id
+  }
+
+  claim every id: DocumentId {
+    sealed.documents.any(document => document.id == id) or @homes.get(id) == (old @homes).get(id)
+  }
+
+  number = @next_segment
+  @next_segment += 1
+  @segments[number] = Entry {
+    built_with: @version,
+    version: @version,
+    slots: sealed.documents.size,
+  }
+
+  lengths = sealed.lengths()
+  for slot, document in sealed.documents {
+    @homes[document.id] = Home {
+      segment: number,
+      slot,
+      language: document.language,
+      length: lengths[slot],
+    }
+  }
+}
+
+// Returns false if there's no such document.
+pub fn Catalog.remove(edit self, id: DocumentId) -> Bool {
+  claim result == (old @homes).has(id) and not @homes.has(id)
+  claim every other: DocumentId { other == id or @homes.get(other) == (old @homes).get(other) }
+
+  @homes.swap_remove(id) is not none
+}
+
+// Forgets the segments that are no longer any document's home.
+pub fn Catalog.drop_vacant_segments(edit self) {
+  claim identical(@homes, old @homes)
+
+  var occupied = Set<SegmentNumber>()
+  for _, home in @homes { occupied.add(home.segment) }
+  @segments.retain((number, _) => occupied.has(number))
+}
