@@ -2,14 +2,24 @@
 import cli
 import io
 import system
-import ./analysis
+import ./block { Damaged }
+import ./document { Document, DocumentId }
 import ./language { Language }
+import ./report
 import ./rules { InvalidRule, Rules }
+import ./segment
+import ./store { FolderProblem }
 
 // A multilingual search store that stays searchable while its word rules change.
 type Command =
+  | init(store: cli.File, rules: cli.File)  // make a store, with its first rules
+  | add(store: cli.File, file: cli.FileOrDash)  // add or replace documents, from JSON lines
+  | remove(store: cli.File, ids: Ids)  // remove documents
+  | show(store: cli.File, id: DocumentId)  // print a document as JSON
+  | list(store: cli.File)  // list the documents
   | terms(rules: cli.File, language: Text, words: Words)  // try a rule file on some words
 
+type Ids = List<DocumentId> where it.size > 0
 type Words = List<Text> where it.size > 0
 
 Command is cli.Cli
@@ -19,17 +29,62 @@ type Refusal { message: Text }
 
 fn run(command: Command) -> Text {
   match command {
-    :terms(file, tag, words) => try_rules(read_rules(file), parse_language(tag), words.join(" "))
+    :init(folder, file) => {
+      store.create(folder.path(), read_rules(file))
+      "made a store with rules v1\n"
+    }
+    :add(folder, file) => add(folder.path(), file)
+    :remove(folder, ids) => remove(folder.path(), Set.of(ids))
+    :show(folder, id) => show(folder.path(), id)
+    :list(folder) => store.view(folder.path(), opened => report.documents(opened.catalog))
+    :terms(file, tag, words) => report.terms(read_rules(file), parse_language(tag), words.join(" "))
   }
 }
 
-fn try_rules(draft: Rules, tag: Language, text: Str) -> Text {
-  analysis.original_words(text)
-    .map(word => {
-      terms = draft.terms(tag, word)
-      "{word}: {if terms.is_empty() { "(ignored)" } else { terms.join(" ") }}\n"
-    })
-    .join("")
+// Only one segment's documents are in memory at a time, but they're all added in one change.
+fn add(folder: Path, file: cli.FileOrDash) -> Text {
+  var input = io.reader_or_stdin(file.path())
+  store.change(folder, (edit opened) => {
+    version = opened.catalog.version
+    latest = opened.rules(version)
+    var batch = List<Document>(), line_number = 0, count = 0
+    while input.read_line() is some(line) {
+      line_number += 1
+      if line.trim().is_empty() { continue }
+
+      parsed = Document.from_json(line) catch e {
+        fail Refusal { message: "{file.text()}:{line_number}: {e.reason}" }
+      }
+
+      batch.push(parsed)
+      count += 1
+      if batch.size == segment.capacity {
+        opened.seal(segment.build(replace(edit batch, []), latest, version))
+      }
+    }
+
+    if not batch.is_empty() { opened.seal(segment.build(batch, latest, version)) }
+    "indexed {count.with_noun("document")} with rules v{version}\n"
+  })
+}
+
+fn remove(folder: Path, ids: Set<DocumentId>) -> Text {
+  store.change(folder, (edit opened) => {
+    for id in ids {
+      if not opened.remove(id) { fail no_such_document(id) }
+    }
+  })
+
+  "removed {ids.size.with_noun("document")}\n"
+}
+
+fn show(folder: Path, id: DocumentId) -> Text {
+  found = store.view(folder, opened => opened.document(id)) else fail no_such_document(id)
+  "{found.to_json()}\n"
+}
+
+fn no_such_document(id: DocumentId) -> Refusal {
+  Refusal { message: "there's no document \"{id}\"" }
 }
 
 fn read_rules(file: cli.File) -> Rules {
@@ -51,11 +106,13 @@ fn main() -> u8 {
   output = run(command) catch failure {
     return match failure {
       Refusal(refusal) => report_error(1, refusal.message)
+      FolderProblem(problem) => report_error(1, problem.message)
       io.Error(e) => report_error(3, "{e}")
+      Damaged(damaged) => report_error(4, "{damaged.file} is damaged")
     }
   }
 
-  io.with_stdout(add => add(output)) catch e { return report_error(3, "output was lost: {e}") }
+  io.with_stdout(print => print(output)) catch e { return report_error(3, "output was lost: {e}") }
 
   0
 }

@@ -1,10 +1,25 @@
 // These tests run the real main on a simulated machine.
-import server/scenarios { CommandResult, run_command }
+import server/scenarios {
+  CommandResult, check_all_or_nothing, check_concurrent, read_file_bytes, run_command, write_file,
+}
 
 const first_rules = "[en]\nignore the\nending s\n[es]\nignore la\n"
 
+const guidance = """
+  \{"id":"rent","language":"en","title":"Rent help","text":"The forms for families"}
+  \{"id":"care","language":"en","title":"Childcare","text":"One form for a family"}
+  \{"id":"renta","language":"es","title":"Ayuda","text":"La renta"}
+  """
+
+const food = `{"id":"food","language":"en","title":"Food help","text":"No forms"}`
+
 fn with_files(scene: fn()) {
-  files: List<(Str, [u8])> = [("v1", first_rules), ("bad", "[en]\nstrip s\n")]
+  files: List<(Str, [u8])> = [
+    ("v1", first_rules),
+    ("guidance", guidance),
+    ("food", food),
+    ("bad", "[en]\nstrip s\n"),
+  ]
   scenarios.run(main, autostart: false, files: files, scene)
 }
 
@@ -13,6 +28,14 @@ fn sift(arguments: Str, input: Str = "") -> Text {
   outcome = run_command(arguments, input: input)
   expect (outcome.exit_code, outcome.stderr) == (0, "")
   outcome.stdout
+}
+
+// The store s has `guidance` in its first segment, and `food` in its second.
+fn with_store(scene: fn()) {
+  with_files(() => {
+    for command in ["init s v1", "add s guidance", "add s food"] { _ = sift(command) }
+    scene()
+  })
 }
 
 fn refused(message: Str) -> CommandResult {
@@ -29,4 +52,86 @@ test "terms tries a rule file on some words" with scenarios {
       == CommandResult { exit_code: 3, stderr: "sift: \"missing\": no such file or folder\n" }
     expect run_command("terms v1 en").exit_code == 2
   })
+}
+
+test "documents are added, replaced and removed" with scenarios {
+  with_store(() => {
+    expect sift("show s food") == "{food}\n"
+    replacement = `{"id":"food","language":"so","title":"","text":"Cunto"}`
+    expect sift("add s -", "\n{replacement}\n") == "indexed 1 document with rules v1\n"
+    expect sift("show s food") == "{replacement}\n"
+    expect read_file_bytes("s/segments/2") is none
+
+    expect sift("remove s rent renta rent") == "removed 2 documents\n"
+    expect sift("list s") == "care  en  rules v1\nfood  so  rules v1\n"
+    expect run_command("show s rent") == refused(`there's no document "rent"`)
+  })
+}
+
+test "a request with a mistake in it changes nothing" with scenarios {
+  with_store(() => {
+    before = sift("list s")
+    expect run_command("remove s rent nothing") == refused(`there's no document "nothing"`)
+    expect run_command(
+      "add s -",
+      input: food.replace("food", "new") + "\n" + food.replace("en", "?"),
+    ) == refused(`-:2: "?" isn't a language tag`)
+    expect run_command("init s v1") == refused("a new store needs an empty folder")
+    expect run_command("init . v1") == refused("a new store needs an empty folder")
+    expect run_command("add other food") == refused("there's no store in that folder")
+    expect sift("list s") == before
+  })
+}
+
+test "a change removes the files that earlier ones left" with scenarios {
+  with_store(() => {
+    write_file("s/segments/9", "from an interrupted change")
+    _ = sift("remove s rent")
+    expect read_file_bytes("s/segments/9") is none
+  })
+}
+
+test "a damaged file is named" with scenarios {
+  (file, command) =
+    each(("s/catalog", "list s"), ("s/rules/1", "add s food"), ("s/segments/2", "show s food"))
+
+  with_store(() => {
+    var contents = read_file_bytes(file) else panic("the store has this file")
+    contents[10] ^= 1
+    write_file(file, contents)
+    expect run_command(command)
+      == CommandResult { exit_code: 4, stderr: "sift: {file} is damaged\n" }
+  })
+}
+
+test "whatever fails, a store is made whole or not at all" with scenarios {
+  with_files(() => check_all_or_nothing("init s v1", reads: ["list s"]))
+}
+
+test "whatever fails, documents change all together or not at all" with scenarios {
+  command = each("add s -", "remove s food rent")
+  input = "{food.replace("No", "Two")}\n{food.replace("food", "new")}"
+
+  // If the disk fails as the vacated segment is removed, that file stays until the next change.
+  with_store(
+    () => check_all_or_nothing(
+      command,
+      input: input,
+      reads: ["list s", "show s food"],
+      ignored_files: ["s/segments/2"],
+    )
+  )
+}
+
+table Concurrent | arguments: Str {
+  add            | "add s food"
+  remove         | "remove s food"
+  show           | "show s food"
+}
+
+test "two commands at once act as if one ran after the other" (
+  first: Concurrent,
+  second: Concurrent,
+) with scenarios {
+  with_store(() => check_concurrent(first.arguments, second.arguments, reads: ["list s"]))
 }

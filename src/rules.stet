@@ -6,7 +6,7 @@ import ./language { Language }
 // Rule files are numbered in the order that they're published.
 pub type Version = Int where it >= 1
 
-pub type Rules { tables: Map<Language, Table> = Map() }
+pub type Rules { pub readonly source: Text, tables: Map<Language, Table> = Map() }
 
 // A language with no table is only split at signs and folded to lower case.
 pub fn Rules.terms(self, language: Language, word: Str) -> List<Text> {
@@ -31,7 +31,7 @@ pub table Mistake   | message: Str {
 pub data InvalidRule { line_number: Int, mistake: Mistake }
 
 pub fn parse(source: Str) -> Rules {
-  var rules = Rules {}, languages = List<Language>()
+  var rules = Rules { source }, languages = List<Language>()
   for index, untrimmed in source.trim_prefix("\u{FEFF}").lines() {
     line = unicode.trim(untrimmed)
     if line.is_empty() or line.starts_with("#") { continue }

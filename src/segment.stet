@@ -5,6 +5,9 @@ import ./document { Document }
 import ./language { Language }
 import ./rules { Rules, Version }
 
+// The most documents that are put in one segment.
+pub const capacity = 4096
+
 // No two segments of a store ever have the same number.
 pub type SegmentNumber = Int where it >= 1
 
