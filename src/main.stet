@@ -7,6 +7,7 @@ import ./document { Document, DocumentId }
 import ./language { Language }
 import ./report
 import ./rules { InvalidRule, Rules }
+import ./search
 import ./segment
 import ./store { FolderProblem }
 
@@ -17,12 +18,21 @@ type Command =
   | remove(store: cli.File, ids: Ids)  // remove documents
   | show(store: cli.File, id: DocumentId)  // print a document as JSON
   | list(store: cli.File)  // list the documents
+  | search(store: cli.File, words: Words, SearchOptions)  // find documents that have the words
   | terms(rules: cli.File, language: Text, words: Words)  // try a rule file on some words
+
+data SearchOptions {
+  language: Text?,   // search only this language
+  any: Bool,         // find documents that have any of the words
+  limit: Size = 10,  // how many results to print
+  explain: Bool,     // show how each rule version reads the words
+}
 
 type Ids = List<DocumentId> where it.size > 0
 type Words = List<Text> where it.size > 0
 
 Command is cli.Cli
+SearchOptions is cli.Cli { language as "--language TAG" }
 
 // A request that can't be carried out as it stands.
 type Refusal { message: Text }
@@ -37,6 +47,7 @@ fn run(command: Command) -> Text {
     :remove(folder, ids) => remove(folder.path(), Set.of(ids))
     :show(folder, id) => show(folder.path(), id)
     :list(folder) => store.view(folder.path(), opened => report.documents(opened.catalog))
+    :search(folder, words, options) => find(folder.path(), words.join(" "), options)
     :terms(file, tag, words) => report.terms(read_rules(file), parse_language(tag), words.join(" "))
   }
 }
@@ -79,8 +90,26 @@ fn remove(folder: Path, ids: Set<DocumentId>) -> Text {
 }
 
 fn show(folder: Path, id: DocumentId) -> Text {
-  found = store.view(folder, opened => opened.document(id)) else fail no_such_document(id)
-  "{found.to_json()}\n"
+  store.view(folder, opened => {
+    if not opened.catalog.homes.has(id) { fail no_such_document(id) }
+    "{opened.documents([id])[id].to_json()}\n"
+  })
+}
+
+fn find(folder: Path, text: Str, options: SearchOptions) -> Text {
+  query = search.Query {
+    text,
+    language: options.language.map(tag => parse_language(tag)),
+    need: if options.any { :any_word } else { :every_word },
+    limit: options.limit,
+  }
+
+  answer = store.view(folder, opened => search.run(opened, query))
+  if options.explain {
+    report.readings(answer) + report.results(answer)
+  } else {
+    report.results(answer)
+  }
 }
 
 fn no_such_document(id: DocumentId) -> Refusal {

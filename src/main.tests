@@ -68,6 +68,40 @@ test "documents are added, replaced and removed" with scenarios {
   })
 }
 
+test "search names the rules behind each result" with scenarios {
+  with_store(() => {
+    expect sift("search s the form") == """
+      0.145  food  en  rules v1  Food help
+      0.134  rent  en  rules v1  Rent help
+      0.123  care  en  rules v1  Childcare
+      3 results
+
+      """
+    expect sift("search s The help-forms --limit 1 --explain") == """
+      rules v1  en  The: (ignored)  help-forms: help form
+      rules v1  es  The: the        help-forms: help forms
+      0.512  food  en  rules v1  Food help
+      1 of 2 results
+
+      """
+  })
+}
+
+fn found(query: Str) -> Text {
+  lines = sift("search s {query}").lines().map(line => "{line}")
+  lines[..lines.size - 1].map(line => line.words().list()[1]).sorted().join(" ")
+}
+
+test "search needs every word, unless any will do" with scenarios {
+  with_store(() => {
+    expect found("rent help") == "rent"
+    expect found("rent ayuda") == ""
+    expect found("rent ayuda --any") == "rent renta"
+    expect found("rent ayuda --any --language ES") == "renta"
+    expect sift(each("search s the", "search s '?'", "search s ''")) == "0 results\n"
+  })
+}
+
 test "a request with a mistake in it changes nothing" with scenarios {
   with_store(() => {
     before = sift("list s")

@@ -118,9 +118,20 @@ pub fn Store.open_segment(self, number: SegmentNumber) -> SegmentFile {
   segment_file.open(@segment_path(number), number)
 }
 
-pub fn Store.document(self, id: DocumentId) -> Document? {
-  home = try @catalog.homes.get(id)
-  @open_segment(home.segment).documents([home.slot])[0]
+// Returns the current copy of each of these documents.
+pub fn Store.documents(self, ids: [DocumentId]) -> Map<DocumentId, Document> {
+  require ids.all(id => @catalog.homes.has(id))
+
+  var found = Map<DocumentId, Document>()
+  for number, group in ids.group_by(id => @catalog.homes[id].segment) {
+    slots = group.map(id => @catalog.homes[id].slot)
+    for at, document in take @open_segment(number).documents(slots) {
+      if document.id != group[at] { fail Damaged { file: @segment_path(number).display() } }
+      found[group[at]] = document
+    }
+  }
+
+  found
 }
 
 // Saves the segment, and makes it the home of its documents.
