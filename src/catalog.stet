@@ -3,6 +3,7 @@
 import bytes { Bytes }
 import ./document { DocumentId }
 import ./language { Language }
+import ./review { Review }
 import ./rules { Version }
 import ./segment { Segment, SegmentNumber, Slot }
 
@@ -13,6 +14,7 @@ pub data Entry {
   built_with: Version,
   version: Version,  // the rules by which a query is read for this segment
   slots: Size,
+  affected: Set<Slot> = Set(),  // the copies whose terms differ under the latest rules
 }
 
 pub type Catalog {
@@ -25,6 +27,10 @@ pub type Catalog {
   claim every _, home in @homes { @segments.has(home.segment) }
   // A new segment never takes the number of one that's in use.
   claim every number, _ in @segments { number < @next_segment }
+  // A current segment has nothing left to reindex.
+  claim every _, entry in @segments {
+    entry.version < @version or (entry.version == @version and entry.affected.is_empty())
+  }
 
 pub Catalog is Bytes { is_saved = true }
 
@@ -72,6 +78,28 @@ pub fn Catalog.remove(edit self, id: DocumentId) -> Bool {
   claim every other: DocumentId { other == id or @homes.get(other) == (old @homes).get(other) }
 
   @homes.swap_remove(id) is not none
+}
+
+// Starts a new rule version, given each segment's review under those rules.
+pub fn Catalog.publish(edit self, reviews: Map<SegmentNumber, Review>) {
+  require every number, _ in @segments { reviews.has(number) }
+
+  claim @version == old @version + 1 and identical(@homes, old @homes)
+
+  // A segment is declared current exactly when its review found no change. Any other goes on being
+  // read by the rules that it had.
+  claim every number, before in old @segments {
+    @segments.get(number) is some(entry)
+      and entry.version
+        == (if reviews[number].changes.is_empty() { @version } else { before.version })
+      and entry.affected == reviews[number].affected
+  }
+
+  @version += 1
+  for number, edit entry in @segments {
+    entry.affected = reviews[number].affected
+    if reviews[number].changes.is_empty() { entry.version = @version }
+  }
 }
 
 // Forgets the segments that are no longer any document's home.

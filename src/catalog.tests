@@ -26,3 +26,15 @@ test "a segment is dropped once its last document has gone, and its number isn't
   catalog.add(["d"])
   expect catalog.segments.keys() == [1, 3]
 }
+
+test "a segment is current for as long as the latest rules agree with it" {
+  built = segment.build([english("a", "form"), english("b", "forms")], rules_of([]), 1)
+  var catalog = Catalog()
+  catalog.admit(built)
+
+  catalog.publish(Map.of_pairs([(1, review.examine(built.vocabulary, rules_of([:plurals])))]))
+  expect catalog.segments[1] == Entry { built_with: 1, version: 1, slots: 2, affected: Set.of([1]) }
+
+  catalog.publish(Map.of_pairs([(1, review.examine(built.vocabulary, rules_of([:unused])))]))
+  expect catalog.segments[1] == Entry { built_with: 1, version: 3, slots: 2 }
+}
