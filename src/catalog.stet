@@ -38,6 +38,13 @@ pub fn Catalog.new() -> Catalog {
   Catalog { version: 1, segments: Map(), homes: Map(), next_segment: 1 }
 }
 
+// Returns the slots of each segment that hold a current copy.
+pub fn Catalog.current_slots(self) -> Map<SegmentNumber, Set<Slot>> {
+  var slots = Map.of(@segments.keys(), number => (number, Set<Slot>()))
+  for _, home in @homes { slots[home.segment].add(home.slot) }
+  slots
+}
+
 // Makes a new segment the home of its documents, in place of any copies that the store had.
 pub fn Catalog.admit(edit self, sealed: Segment) {
   require sealed.built_with == @version

@@ -2,11 +2,12 @@
 import cli
 import io
 import system
+import ./backlog { Backlog }
 import ./block { Damaged }
 import ./document { Document, DocumentId }
 import ./language { Language }
 import ./report
-import ./rules { InvalidRule, Rules }
+import ./rules { InvalidRule, Rules, Version }
 import ./search
 import ./segment
 import ./store { FolderProblem }
@@ -19,6 +20,9 @@ type Command =
   | show(store: cli.File, id: DocumentId)  // print a document as JSON
   | list(store: cli.File)  // list the documents
   | search(store: cli.File, words: Words, SearchOptions)  // find documents that have the words
+  | publish(store: cli.File, rules: cli.File)  // start a new rule version
+  | status(store: cli.File)  // report the segments and the work that's left
+  | rules(store: cli.File, version: Version?)  // print the latest rule file, or an earlier one
   | terms(rules: cli.File, language: Text, words: Words)  // try a rule file on some words
 
 data SearchOptions {
@@ -48,6 +52,9 @@ fn run(command: Command) -> Text {
     :show(folder, id) => show(folder.path(), id)
     :list(folder) => store.view(folder.path(), opened => report.documents(opened.catalog))
     :search(folder, words, options) => find(folder.path(), words.join(" "), options)
+    :publish(folder, file) => publish(folder.path(), read_rules(file))
+    :status(folder) => store.view(folder.path(), opened => report.status(opened.catalog))
+    :rules(folder, version) => show_rules(folder.path(), version)
     :terms(file, tag, words) => report.terms(read_rules(file), parse_language(tag), words.join(" "))
   }
 }
@@ -110,6 +117,28 @@ fn find(folder: Path, text: Str, options: SearchOptions) -> Text {
   } else {
     report.results(answer)
   }
+}
+
+// Publishing the same file again does nothing, so it's safe to retry.
+fn publish(folder: Path, draft: Rules) -> Text {
+  store.change(folder, (edit opened) => {
+    is_new = opened.rules(opened.catalog.version).source != draft.source
+    if is_new { opened.publish(draft) }
+
+    outcome = if is_new { "published" } else { "no change from" }
+    "{outcome} rules v{opened.catalog.version}\n{report.remaining(Backlog.of(opened.catalog))}"
+  })
+}
+
+fn show_rules(folder: Path, wanted: Version?) -> Text {
+  store.view(folder, opened => {
+    version = wanted else opened.catalog.version
+    if version > opened.catalog.version {
+      fail Refusal { message: "there are no rules v{version}" }
+    }
+
+    opened.rules(version).source
+  })
 }
 
 fn no_such_document(id: DocumentId) -> Refusal {

@@ -5,6 +5,8 @@ import server/scenarios {
 
 const first_rules = "[en]\nignore the\nending s\n[es]\nignore la\n"
 
+const second_rules = "{first_rules}[en]\nending ies = y\nsplit childcare = child care\n"
+
 const guidance = """
   \{"id":"rent","language":"en","title":"Rent help","text":"The forms for families"}
   \{"id":"care","language":"en","title":"Childcare","text":"One form for a family"}
@@ -16,6 +18,7 @@ const food = `{"id":"food","language":"en","title":"Food help","text":"No forms"
 fn with_files(scene: fn()) {
   files: List<(Str, [u8])> = [
     ("v1", first_rules),
+    ("v2", second_rules),
     ("guidance", guidance),
     ("food", food),
     ("bad", "[en]\nstrip s\n"),
@@ -102,6 +105,42 @@ test "search needs every word, unless any will do" with scenarios {
   })
 }
 
+test "after a rule change, each segment is searched by its own rules" with scenarios {
+  with_store(() => {
+    expect sift("publish s v2")
+      == "published rules v2\nleft to do: 2 documents to reindex, 1 stale segment to clear\n"
+    _ = sift("add s -", `{"id":"new","language":"en","text":"Families"}`)
+    expect sift("status s") == """
+      rules v2, 5 documents
+      segment  state    built with  read by  documents  affected  superseded
+      1        stale    v1          v1               3         2           0
+      2        current  v1          v2               1         0           0
+      3        current  v2          v2               1         0           0
+      left to do: 2 documents to reindex, 1 stale segment to clear
+
+      """
+    expect sift("search s families --language en --explain") == """
+      rules v1  en  families: familie
+      rules v2  en  families: family
+      1.000  new   en  rules v2
+      0.629  rent  en  rules v1  Rent help
+      2 results
+
+      """
+  })
+}
+
+test "going back to the old rules leaves nothing to do" with scenarios {
+  with_store(() => {
+    _ = sift("publish s v2")
+    expect sift("publish s v2").starts_with("no change from rules v2\n")
+    expect sift("publish s v1")
+      == "published rules v3\nnothing left to do: every segment is current\n"
+    expect sift("rules s") == first_rules and sift("rules s 2") == second_rules
+    expect run_command("rules s 4") == refused("there are no rules v4")
+  })
+}
+
 test "a request with a mistake in it changes nothing" with scenarios {
   with_store(() => {
     before = sift("list s")
@@ -157,9 +196,15 @@ test "whatever fails, documents change all together or not at all" with scenario
   )
 }
 
+test "whatever fails, rules are published whole or not at all" with scenarios {
+  with_store(() => check_all_or_nothing("publish s v2", reads: ["status s", "search s forms"]))
+}
+
 table Concurrent | arguments: Str {
   add            | "add s food"
   remove         | "remove s food"
+  publish        | "publish s v2"
+  search         | "search s forms"
   show           | "show s food"
 }
 

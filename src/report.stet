@@ -2,6 +2,7 @@
 import printf
 import unicode
 import ./analysis
+import ./backlog { Backlog }
 import ./catalog { Catalog }
 import ./language { Language }
 import ./rules { Rules }
@@ -50,4 +51,34 @@ pub fn readings(answer: Answer) -> Text {
   }
 
   unicode.format_table(rows, [])
+}
+
+pub fn remaining(backlog: Backlog) -> Text {
+  if backlog.stale.is_empty() { return "nothing left to do: every segment is current\n" }
+
+  affected = backlog.affected.size.with_noun("document")
+  "left to do: {affected} to reindex, {backlog.stale.size.with_noun("stale segment")} to clear\n"
+}
+
+pub fn status(catalog: Catalog) -> Text {
+  var rows = List<List<Text>>()
+  rows.push(["segment", "state", "built with", "read by", "documents", "affected", "superseded"])
+
+  residents = catalog.current_slots()
+  for number, entry in catalog.segments {
+    slots = residents[number]
+    rows.push([
+      "{number}",
+      if entry.version == catalog.version { "current" } else { "stale" },
+      "v{entry.built_with}",
+      "v{entry.version}",
+      slots.size.with_commas(),
+      slots.count(slot => entry.affected.has(slot)).with_commas(),
+      (entry.slots - slots.size).with_commas(),
+    ])
+  }
+
+  heading = "rules v{catalog.version}, {catalog.homes.size.with_noun("document")}\n"
+  segments = unicode.format_table(rows, [:left, :left, :left, :left, :right, :right, :right])
+  heading + segments + remaining(Backlog.of(catalog))
 }

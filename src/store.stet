@@ -13,6 +13,7 @@ import io
 import ./block { Damaged }
 import ./catalog { Catalog }
 import ./document { Document, DocumentId }
+import ./review { Review }
 import ./rules { InvalidRule, Rules, Version }
 import ./segment { Segment, SegmentNumber }
 import ./segment_file { SegmentFile }
@@ -132,6 +133,19 @@ pub fn Store.documents(self, ids: [DocumentId]) -> Map<DocumentId, Document> {
   }
 
   found
+}
+
+pub fn Store.examine(self, draft: Rules) -> Map<SegmentNumber, Review> {
+  Map.of(
+    @catalog.segments.keys(),
+    number => (number, review.examine(@open_segment(number).vocabulary(), draft)),
+  )
+}
+
+// Makes these the latest rules. It marks the documents that they affect, but reindexes nothing.
+pub fn Store.publish(edit self, draft: Rules) {
+  @catalog.publish(@examine(draft))
+  @save_rules(@catalog.version, draft)
 }
 
 // Saves the segment, and makes it the home of its documents.
