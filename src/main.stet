@@ -6,6 +6,7 @@ import ./backlog { Backlog }
 import ./block { Damaged }
 import ./document { Document, DocumentId }
 import ./language { Language }
+import ./preview { Preview }
 import ./report
 import ./rules { InvalidRule, Rules, Version }
 import ./search
@@ -20,6 +21,7 @@ type Command =
   | show(store: cli.File, id: DocumentId)  // print a document as JSON
   | list(store: cli.File)  // list the documents
   | search(store: cli.File, words: Words, SearchOptions)  // find documents that have the words
+  | preview(store: cli.File, rules: cli.File)  // show what a rule file would change
   | publish(store: cli.File, rules: cli.File)  // start a new rule version
   | status(store: cli.File)  // report the segments and the work that's left
   | rules(store: cli.File, version: Version?)  // print the latest rule file, or an earlier one
@@ -52,6 +54,10 @@ fn run(command: Command) -> Text {
     :show(folder, id) => show(folder.path(), id)
     :list(folder) => store.view(folder.path(), opened => report.documents(opened.catalog))
     :search(folder, words, options) => find(folder.path(), words.join(" "), options)
+    :preview(folder, file) => {
+      draft = read_rules(file)
+      report.preview(store.view(folder.path(), opened => Preview.of(opened, draft)))
+    }
     :publish(folder, file) => publish(folder.path(), read_rules(file))
     :status(folder) => store.view(folder.path(), opened => report.status(opened.catalog))
     :rules(folder, version) => show_rules(folder.path(), version)

@@ -130,6 +130,23 @@ test "after a rule change, each segment is searched by its own rules" with scena
   })
 }
 
+test "a preview lists the words that would change, and changes nothing" with scenarios {
+  with_store(() => {
+    _ = sift("add s -", `{"id":"new","language":"en","text":"families"}`)
+    before = sift("status s")
+    expect sift("preview s v2") == """
+      en  families   familie -> family        2 documents
+      en  Childcare  childcare -> child care  1 document
+      if this were published, left to do: 3 documents to reindex, 2 stale segments to clear
+
+      """
+    expect sift("status s") == before
+
+    _ = sift("remove s care")
+    expect not sift("preview s v2").contains("Childcare")
+  })
+}
+
 test "going back to the old rules leaves nothing to do" with scenarios {
   with_store(() => {
     _ = sift("publish s v2")

@@ -5,6 +5,7 @@ import ./analysis
 import ./backlog { Backlog }
 import ./catalog { Catalog }
 import ./language { Language }
+import ./preview { Preview }
 import ./rules { Rules }
 import ./search { Answer }
 
@@ -81,4 +82,18 @@ pub fn status(catalog: Catalog) -> Text {
   heading = "rules v{catalog.version}, {catalog.homes.size.with_noun("document")}\n"
   segments = unicode.format_table(rows, [:left, :left, :left, :left, :right, :right, :right])
   heading + segments + remaining(Backlog.of(catalog))
+}
+
+// The words that are in the most documents come first.
+pub fn preview(outcome: Preview) -> Text {
+  changes = outcome.documents_by_change.entry_list()
+    .sorted_by(entry => (-entry.value, entry.key.language[..], entry.key.spelling[..]))
+  var rows = List<List<Text>>()
+  for entry in changes {
+    change = entry.key
+    effect = "{term_list(change.before)} -> {term_list(change.after)}"
+    rows.push([change.language, change.spelling, effect, entry.value.with_noun("document")])
+  }
+
+  "{unicode.format_table(rows, [])}if this were published, {remaining(outcome.backlog)}"
 }
