@@ -27,7 +27,7 @@ pub data Segment {
   postings: List<Postings>,  // sorted by language, and then by term
 }
 
-type Occurrences = Map<(Language, Text), List<Slot>>
+pub type Occurrences = Map<(Language, Text), List<Slot>>
 
 // Indexes the titles and texts. The rules run once for each distinct word.
 pub fn build(take documents: List<Document>, rules: Rules, version: Version) -> Segment {
@@ -52,21 +52,30 @@ pub fn build(take documents: List<Document>, rules: Rules, version: Version) -> 
     }
   }
 
-  Segment { built_with: version, documents, vocabulary, postings: sorted_postings(occurrences) }
+  assemble(version, documents, vocabulary, occurrences)
 }
 
 fn original_words(document: Document) -> List<Str> {
   analysis.original_words(document.title) + analysis.original_words(document.text)
 }
 
-fn sorted_postings(take occurrences: Occurrences) -> List<Postings> {
+// The vocabulary is sorted too, so that the same documents and rules always give an equal segment.
+pub fn assemble(
+  built_with: Version,
+  take documents: List<Document>,
+  take words: List<Word>,
+  take occurrences: Occurrences,
+) -> Segment {
+  var vocabulary = words
+  vocabulary.sort_by(word => (word.language[..], word.spelling[..]))
+
   var postings = List<Postings>()
   for ((language, term), slots) in take occurrences.into_list() {
     postings.push(Postings { language, term, occurrences: slots })
   }
 
   postings.sort_by(each_term => (each_term.language[..], each_term.term[..]))
-  postings
+  Segment { built_with, documents, vocabulary, postings }
 }
 
 // Returns the number of terms in each document.

@@ -6,8 +6,8 @@ test "a segment remembers each word as it was written, even an ignored one" {
   expect built.built_with == 7
   expect built.vocabulary == [
     Word { language: "en", spelling: "The", terms: [], slots: [0] },
-    Word { language: "en", spelling: "forms", terms: ["form"], slots: [0, 1] },
     Word { language: "en", spelling: "form", terms: ["form"], slots: [1] },
+    Word { language: "en", spelling: "forms", terms: ["form"], slots: [0, 1] },
   ]
 
   expect built.postings == [Postings { language: "en", term: "form", occurrences: [0, 0, 1, 1] }]
