@@ -39,3 +39,29 @@ pub fn Backlog.of(catalog: Catalog) -> Backlog {
 
   Backlog { affected, stale }
 }
+
+pub type BatchSize = Int where it >= 1, "must be 1 or more"
+
+// A stale segment that's down to unaffected documents still has the words of those that left, so it
+// can't be declared current. Repacking it leaves those words behind.
+pub type Step = reindex(List<DocumentId>) | repack(SegmentNumber)
+
+pub fn next_step(catalog: Catalog, batch_size: BatchSize) -> Step? {
+  // Only affected documents are reindexed.
+  claim if result is some(:reindex(ids)) {
+    1 <= ids.size <= batch_size and every id in ids { is_affected(catalog, id) }
+  }
+
+  // They all go before any repacking.
+  claim if result is some(:repack(number)) {
+    (catalog.segments.get(number) is some(entry) and entry.version < catalog.version)
+      and every id, _ in catalog.homes { not is_affected(catalog, id) }
+  }
+
+  // The work ends exactly when every segment is current.
+  claim (result is none) == every _, entry in catalog.segments { entry.version == catalog.version }
+
+  backlog = Backlog.of(catalog)
+  if backlog.affected.is_empty() { return :repack(try backlog.stale.first()) }
+  :reindex(backlog.affected.first_items(min(batch_size, segment.capacity)))
+}

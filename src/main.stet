@@ -2,10 +2,11 @@
 import cli
 import io
 import system
-import ./backlog { Backlog }
+import ./backlog { Backlog, BatchSize }
 import ./block { Damaged }
 import ./document { Document, DocumentId }
 import ./language { Language }
+import ./maintenance
 import ./preview { Preview }
 import ./report
 import ./rules { InvalidRule, Rules, Version }
@@ -23,6 +24,7 @@ type Command =
   | search(store: cli.File, words: Words, SearchOptions)  // find documents that have the words
   | preview(store: cli.File, rules: cli.File)  // show what a rule file would change
   | publish(store: cli.File, rules: cli.File)  // start a new rule version
+  | reindex(store: cli.File, ReindexOptions)  // catch up with the latest rules, a step at a time
   | status(store: cli.File)  // report the segments and the work that's left
   | rules(store: cli.File, version: Version?)  // print the latest rule file, or an earlier one
   | terms(rules: cli.File, language: Text, words: Words)  // try a rule file on some words
@@ -34,10 +36,16 @@ data SearchOptions {
   explain: Bool,     // show how each rule version reads the words
 }
 
+data ReindexOptions {
+  batch: BatchSize = 1000,  // the most documents to reindex in one step
+  steps: Size?,             // stop after this many steps
+}
+
 type Ids = List<DocumentId> where it.size > 0
 type Words = List<Text> where it.size > 0
 
 Command is cli.Cli
+ReindexOptions is cli.Cli
 SearchOptions is cli.Cli { language as "--language TAG" }
 
 // A request that can't be carried out as it stands.
@@ -59,6 +67,7 @@ fn run(command: Command) -> Text {
       report.preview(store.view(folder.path(), opened => Preview.of(opened, draft)))
     }
     :publish(folder, file) => publish(folder.path(), read_rules(file))
+    :reindex(folder, options) => reindex(folder.path(), options)
     :status(folder) => store.view(folder.path(), opened => report.status(opened.catalog))
     :rules(folder, version) => show_rules(folder.path(), version)
     :terms(file, tag, words) => report.terms(read_rules(file), parse_language(tag), words.join(" "))
@@ -134,6 +143,18 @@ fn publish(folder: Path, draft: Rules) -> Text {
     outcome = if is_new { "published" } else { "no change from" }
     "{outcome} rules v{opened.catalog.version}\n{report.remaining(Backlog.of(opened.catalog))}"
   })
+}
+
+// Each step is a change of its own, so other commands can run in between, and a stop loses little.
+fn reindex(folder: Path, options: ReindexOptions) -> Text {
+  var steps_taken = 0
+  while options.steps != steps_taken {
+    step = store.change(folder, (edit opened) => maintenance.take_step(edit opened, options.batch))
+    io.write_stdout(report.step(step else break))
+    steps_taken += 1
+  }
+
+  store.view(folder, opened => report.remaining(Backlog.of(opened.catalog)))
 }
 
 fn show_rules(folder: Path, wanted: Version?) -> Text {

@@ -130,6 +130,29 @@ test "after a rule change, each segment is searched by its own rules" with scena
   })
 }
 
+test "a reindex takes the affected documents first, and they stay searchable" with scenarios {
+  with_store(() => {
+    _ = sift("publish s v2")
+    expect found("family") == "care" and found("child") == ""
+
+    expect sift("reindex s --batch 1 --steps 1")
+      == "reindexed 1 document\nleft to do: 1 document to reindex, 1 stale segment to clear\n"
+    expect found("family") == "care rent" and found("child") == ""
+    expect found("forms") == "care food rent"
+
+    expect sift("reindex s") == """
+      reindexed 1 document
+      repacked the unaffected documents of segment 1
+      nothing left to do: every segment is current
+
+      """
+    expect found("child") == "care" and found("forms") == "care food rent"
+    expect sift("search s renta") == "0.288  renta  es  rules v2  Ayuda\n1 result\n"
+    expect read_file_bytes("s/segments/1") is none and read_file_bytes("s/segments/2") is not none
+    expect run_command("reindex s --batch 0").exit_code == 2
+  })
+}
+
 test "a preview lists the words that would change, and changes nothing" with scenarios {
   with_store(() => {
     _ = sift("add s -", `{"id":"new","language":"en","text":"families"}`)
@@ -217,10 +240,24 @@ test "whatever fails, rules are published whole or not at all" with scenarios {
   with_store(() => check_all_or_nothing("publish s v2", reads: ["status s", "search s forms"]))
 }
 
+test "whatever fails, a step of reindexing is taken whole or not at all" with scenarios {
+  // What's left is one step: to reindex the first segment's documents, or else to repack them.
+  removal = each("remove s renta", "remove s rent care")
+  with_store(() => {
+    for command in ["publish s v2", removal] { _ = sift(command) }
+    check_all_or_nothing(
+      "reindex s",
+      reads: ["status s", "search s forms renta --any"],
+      ignored_files: ["s/segments/1"],
+    )
+  })
+}
+
 table Concurrent | arguments: Str {
-  add            | "add s food"
-  remove         | "remove s food"
-  publish        | "publish s v2"
+  add            | "add s guidance"
+  remove         | "remove s food rent"
+  publish        | "publish s v1"
+  reindex        | "reindex s --steps 1"
   search         | "search s forms"
   show           | "show s food"
 }
@@ -229,5 +266,8 @@ test "two commands at once act as if one ran after the other" (
   first: Concurrent,
   second: Concurrent,
 ) with scenarios {
-  with_store(() => check_concurrent(first.arguments, second.arguments, reads: ["list s"]))
+  with_store(() => {
+    _ = sift("publish s v2")
+    check_concurrent(first.arguments, second.arguments, reads: ["list s", "status s"])
+  })
 }

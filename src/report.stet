@@ -2,7 +2,7 @@
 import printf
 import unicode
 import ./analysis
-import ./backlog { Backlog }
+import ./backlog { Backlog, Step }
 import ./catalog { Catalog }
 import ./language { Language }
 import ./preview { Preview }
@@ -96,4 +96,11 @@ pub fn preview(outcome: Preview) -> Text {
   }
 
   "{unicode.format_table(rows, [])}if this were published, {remaining(outcome.backlog)}"
+}
+
+pub fn step(done: Step) -> Text {
+  match done {
+    :reindex(ids) => "reindexed {ids.size.with_noun("document")}\n"
+    :repack(number) => "repacked the unaffected documents of segment {number}\n"
+  }
 }

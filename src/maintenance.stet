@@ -1,0 +1,35 @@
+// Moves documents to new segments, to catch up with the latest rules.
+import ./backlog { BatchSize, Step }
+import ./document { DocumentId }
+import ./repack { Repacker }
+import ./segment { SegmentNumber }
+import ./store { Store }
+
+// Does the next piece of the backlog, and returns what that was.
+pub fn take_step(edit store: Store, batch_size: BatchSize) -> Step? {
+  step = try backlog.next_step(store.catalog, batch_size)
+  match step {
+    :reindex(ids) => reindex(edit store, ids)
+    :repack(number) => repack_segments(edit store, [number])
+  }
+
+  step
+}
+
+fn reindex(edit store: Store, ids: [DocumentId]) {
+  version = store.catalog.version
+  store.seal(segment.build(store.documents(ids).values(), store.rules(version), version))
+}
+
+fn repack_segments(edit store: Store, numbers: [SegmentNumber]) {
+  current = store.catalog.current_slots()
+  var repacker = Repacker()
+  for number in numbers {
+    repacker.add(store.open_segment(number).read_all(), current[number])
+  }
+
+  version = store.catalog.version
+  packed = repacker.finish(store.rules(version), version)
+    else panic("the latest rules change a document that their review found unaffected")
+  store.seal(packed)
+}
