@@ -26,6 +26,7 @@ type Command =
   | publish(store: cli.File, rules: cli.File)  // start a new rule version
   | reindex(store: cli.File, ReindexOptions)  // catch up with the latest rules, a step at a time
   | status(store: cli.File)  // report the segments and the work that's left
+  | compact(store: cli.File)  // merge small segments, and drop superseded copies
   | rules(store: cli.File, version: Version?)  // print the latest rule file, or an earlier one
   | terms(rules: cli.File, language: Text, words: Words)  // try a rule file on some words
 
@@ -69,6 +70,7 @@ fn run(command: Command) -> Text {
     :publish(folder, file) => publish(folder.path(), read_rules(file))
     :reindex(folder, options) => reindex(folder.path(), options)
     :status(folder) => store.view(folder.path(), opened => report.status(opened.catalog))
+    :compact(folder) => compact(folder.path())
     :rules(folder, version) => show_rules(folder.path(), version)
     :terms(file, tag, words) => report.terms(read_rules(file), parse_language(tag), words.join(" "))
   }
@@ -155,6 +157,13 @@ fn reindex(folder: Path, options: ReindexOptions) -> Text {
   }
 
   store.view(folder, opened => report.remaining(Backlog.of(opened.catalog)))
+}
+
+fn compact(folder: Path) -> Text {
+  while store.change(folder, (edit opened) => maintenance.merge_once(edit opened)) {}
+
+  count = store.view(folder, opened => opened.catalog.segments.size)
+  "the store has {count.with_noun("segment")}\n"
 }
 
 fn show_rules(folder: Path, wanted: Version?) -> Text {

@@ -181,6 +181,15 @@ test "going back to the old rules leaves nothing to do" with scenarios {
   })
 }
 
+test "compacting changes no answer, and leaves stale segments alone" with scenarios {
+  with_store(() => {
+    for command in ["publish s v2", "reindex s --batch 1 --steps 1"] { _ = sift(command) }
+    before = sift("search s family forms renta --any")
+    expect sift("compact s") == "the store has 2 segments\n"
+    expect sift("search s family forms renta --any") == before
+  })
+}
+
 test "a request with a mistake in it changes nothing" with scenarios {
   with_store(() => {
     before = sift("list s")
@@ -251,6 +260,14 @@ test "whatever fails, a step of reindexing is taken whole or not at all" with sc
       ignored_files: ["s/segments/1"],
     )
   })
+}
+
+test "whatever fails, segments are merged whole or not at all" with scenarios {
+  with_store(
+    () => check_all_or_nothing("compact s", reads: ["status s", "search s forms"], ignored_files: [
+      "s/segments/1", "s/segments/2",
+    ])
+  )
 }
 
 table Concurrent | arguments: Str {

@@ -1,5 +1,6 @@
-// Moves documents to new segments, to catch up with the latest rules.
+// Moves documents to new segments, to catch up with the latest rules or to save space.
 import ./backlog { BatchSize, Step }
+import ./compaction
 import ./document { DocumentId }
 import ./repack { Repacker }
 import ./segment { SegmentNumber }
@@ -14,6 +15,13 @@ pub fn take_step(edit store: Store, batch_size: BatchSize) -> Step? {
   }
 
   step
+}
+
+// Returns false if there's nothing left to merge.
+pub fn merge_once(edit store: Store) -> Bool {
+  numbers = compaction.next_merge(store.catalog, segment.capacity) else return false
+  repack_segments(edit store, numbers)
+  true
 }
 
 fn reindex(edit store: Store, ids: [DocumentId]) {

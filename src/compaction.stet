@@ -1,0 +1,23 @@
+// Chooses segments to merge. Each addition and each step of a reindex makes a segment, and a search
+// has to open them all.
+import ./catalog { Catalog }
+import ./segment { SegmentNumber }
+
+// Returns the smallest segments that fit into one, or else one that holds superseded copies. Stale
+// segments are left to the reindex.
+pub fn next_merge(catalog: Catalog, capacity: Size) -> List<SegmentNumber>? {
+  slots = catalog.current_slots()
+  candidates = catalog.segments.keys()
+    .filter(number => catalog.segments[number].version == catalog.version)
+    .sorted_by(number => slots[number].size)
+
+  var group = List<SegmentNumber>(), documents = 0
+  for number in candidates {
+    documents += slots[number].size
+    if documents > capacity { break }
+    group.push(number)
+  }
+
+  if group.size > 1 { return group }
+  [try candidates.first_where(number => slots[number].size < catalog.segments[number].slots)]
+}
