@@ -13,6 +13,7 @@ import ./rules { InvalidRule, Rules, Version }
 import ./search
 import ./segment
 import ./store { FolderProblem }
+import ./verification { Inconsistent }
 
 // A multilingual search store that stays searchable while its word rules change.
 type Command =
@@ -27,6 +28,7 @@ type Command =
   | reindex(store: cli.File, ReindexOptions)  // catch up with the latest rules, a step at a time
   | status(store: cli.File)  // report the segments and the work that's left
   | compact(store: cli.File)  // merge small segments, and drop superseded copies
+  | verify(store: cli.File)  // compare every segment with a fresh index of its documents
   | rules(store: cli.File, version: Version?)  // print the latest rule file, or an earlier one
   | terms(rules: cli.File, language: Text, words: Words)  // try a rule file on some words
 
@@ -71,6 +73,10 @@ fn run(command: Command) -> Text {
     :reindex(folder, options) => reindex(folder.path(), options)
     :status(folder) => store.view(folder.path(), opened => report.status(opened.catalog))
     :compact(folder) => compact(folder.path())
+    :verify(folder) => {
+      store.view(folder.path(), opened => verification.verify(opened))
+      "every segment matches a fresh index of its documents\n"
+    }
     :rules(folder, version) => show_rules(folder.path(), version)
     :terms(file, tag, words) => report.terms(read_rules(file), parse_language(tag), words.join(" "))
   }
@@ -202,6 +208,7 @@ fn main() -> u8 {
       Refusal(refusal) => report_error(1, refusal.message)
       FolderProblem(problem) => report_error(1, problem.message)
       io.Error(e) => report_error(3, "{e}")
+      Inconsistent(found) => report_error(4, "segment {found.segment} {found.fault.message}")
       Damaged(damaged) => report_error(4, "{damaged.file} is damaged")
     }
   }

@@ -226,6 +226,33 @@ test "a damaged file is named" with scenarios {
   })
 }
 
+test "verify notices a segment from another store, whose checksums are right" with scenarios {
+  (other_rules, other_guidance, problem) = each(
+    ("", "{guidance}", "differs from a fresh index of its documents"),
+    (
+      first_rules,
+      guidance.replace("families", "people"),
+      "has other affected documents than the catalog says",
+    ),
+    (
+      first_rules,
+      guidance.replace(`"rent"`, `"other"`),
+      "doesn't have the documents that the catalog says",
+    ),
+  )
+
+  with_store(() => {
+    _ = sift("publish s v2")
+    expect sift("verify s") == "every segment matches a fresh index of its documents\n"
+
+    write_file("other", other_rules)
+    for command in ["init t other", "add t -"] { _ = sift(command, other_guidance) }
+    write_file("s/segments/1", read_file_bytes("t/segments/1") else panic("it was just added"))
+    expect run_command("verify s")
+      == CommandResult { exit_code: 4, stderr: "sift: segment 1 {problem}\n" }
+  })
+}
+
 test "whatever fails, a store is made whole or not at all" with scenarios {
   with_files(() => check_all_or_nothing("init s v1", reads: ["list s"]))
 }

@@ -1,0 +1,41 @@
+// Checks a store against its own documents, by indexing them all afresh.
+import ./catalog { Catalog }
+import ./review
+import ./segment { Segment, SegmentNumber }
+import ./store { Store }
+
+pub table Fault   | message: Str {
+  wrong_terms     | "differs from a fresh index of its documents"
+  wrong_backlog   | "has other affected documents than the catalog says"
+  wrong_documents | "doesn't have the documents that the catalog says"
+}
+
+pub data Inconsistent { segment: SegmentNumber, fault: Fault }
+
+pub fn verify(store: Store) {
+  versions = List.filled_by(store.catalog.version, at => store.rules(at + 1))
+  latest = versions[versions.size - 1]
+  for number, entry in store.catalog.segments {
+    saved = store.open_segment(number).read_all()
+    if saved != segment.build(saved.documents, versions[entry.version - 1], entry.built_with) {
+      fail Inconsistent { segment: number, fault: :wrong_terms }
+    }
+
+    if review.examine(saved.vocabulary, latest).affected != entry.affected {
+      fail Inconsistent { segment: number, fault: :wrong_backlog }
+    }
+
+    if not has_its_documents(store.catalog, number, saved) {
+      fail Inconsistent { segment: number, fault: :wrong_documents }
+    }
+  }
+}
+
+fn has_its_documents(catalog: Catalog, number: SegmentNumber, saved: Segment) -> Bool {
+  lengths = saved.lengths()
+  catalog.homes.all((id, home) => {
+    if home.segment != number { return true }
+    document = saved.documents.get(home.slot) else return false
+    document.id == id and document.language == home.language and lengths[home.slot] == home.length
+  })
+}
