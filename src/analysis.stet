@@ -24,10 +24,12 @@ pub fn Dictionary.add(edit self, word: Str) {
   @max_bytes = max(@max_bytes, word.size)
 }
 
-// Returns the size of the longest known word that `text` starts with.
+// Returns the size of the longest known word that `text` starts with. A word never ends between a
+// letter and its marks.
 fn Dictionary.longest_match(self, text: Str) -> Int? {
   for size in reverse 1..=min(@max_bytes, text.size) {
-    if text.slice(0, size) is some(start) and @words.has(start) { return size }
+    start = text.slice(0, size) else continue
+    if @words.has(start) and first_kind(text[size..]) != :mark { return size }
   }
 
   none
@@ -100,6 +102,7 @@ type CharKind = spaced | unspaced | mark | sign
 
 fn kind_of(c: Char) -> CharKind {
   if c is 'a'..='z' | '0'..='9' { return :spaced }
+  if c == 'ー' { return :unspaced }  // Unicode puts the long vowel of both kana in neither script.
 
   match unicode.category(c).label[0] {
     'L' if is_unspaced(unicode.script(c)) => :unspaced
@@ -141,7 +144,7 @@ fn Table.spaced_size(self, text: Str) -> Int {
     belongs = match kind_of(c) {
       :spaced | :mark => true
       :unspaced => false
-      :sign => @joiners.has(c) and starts_spaced(text[at + c.utf8_size()..])
+      :sign => @joiners.has(c) and first_kind(text[at + c.utf8_size()..]) == :spaced
     }
 
     if not belongs { return at }
@@ -159,7 +162,7 @@ fn letter_size(text: Str) -> Int {
   text.size
 }
 
-fn starts_spaced(text: Str) -> Bool { first_char(text) is some(c) and kind_of(c) is :spaced }
+fn first_kind(text: Str) -> CharKind? { kind_of(try first_char(text)) }
 
 fn first_char(text: Str) -> Char? {
   var rest = text

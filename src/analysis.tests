@@ -35,6 +35,14 @@ test "an unspaced script is cut into its longest known words, or else into lette
   expect terms_of(table, "บ้าน") == "บ้าน"
 }
 
+test "a known word doesn't take a letter from its marks" {
+  var table = Table {}
+  table.dictionary.add("มาก")
+  expect terms_of(table, "มากิน") == "ม า กิ น"
+}
+
+expect terms_of(Table {}, "ナンバー12") == "ナ ン バ ー 12"
+
 test "the longest ending that leaves a stem is replaced, once" {
   var table = Table { kept: Set.of(["news"]) }
   for (ending, replacement) in [("s", ""), ("ies", "y"), ("ами", "")] {
