@@ -170,6 +170,13 @@ test "a preview lists the words that would change, and changes nothing" with sce
   })
 }
 
+test "a document can't send control characters to the terminal" with scenarios {
+  with_store(() => {
+    _ = sift("add s -", `{"id":"new","language":"en","title":"\u001bfamilies","text":""}`)
+    expect not sift(each("search s families", "preview s v2", "show s new")).has('\u{1B}')
+  })
+}
+
 test "going back to the old rules leaves nothing to do" with scenarios {
   with_store(() => {
     _ = sift("publish s v2")

@@ -92,7 +92,8 @@ pub fn preview(outcome: Preview) -> Text {
   for entry in changes {
     change = entry.key
     effect = "{term_list(change.before)} -> {term_list(change.after)}"
-    rows.push([change.language, change.spelling, effect, entry.value.with_noun("document")])
+    spelling = printf.replace_control_chars(change.spelling)
+    rows.push([change.language, spelling, effect, entry.value.with_noun("document")])
   }
 
   "{unicode.format_table(rows, [])}if this were published, {remaining(outcome.backlog)}"
