@@ -130,6 +130,15 @@ test "after a rule change, each segment is searched by its own rules" with scena
   })
 }
 
+test "a segment that's declared current reads queries by the new rules" with scenarios {
+  with_store(() => {
+    _ = sift("add s -", `{"id":"new","language":"en","text":"city"}`)
+    expect found("cities") == ""
+    _ = sift("publish s v2")
+    expect found("cities") == "new"
+  })
+}
+
 test "a reindex takes the affected documents first, and they stay searchable" with scenarios {
   with_store(() => {
     _ = sift("publish s v2")
