@@ -8,6 +8,9 @@ import ./store { Store }
 
 // Does the next piece of the backlog, and returns what that was.
 pub fn take_step(edit store: Store, batch_size: BatchSize) -> Step? {
+  // No document drops out of the catalog, even if the step fails.
+  claim every id, _ in old store.catalog.homes { store.catalog.homes.has(id) }
+
   step = try backlog.next_step(store.catalog, batch_size)
   match step {
     :reindex(ids) => reindex(edit store, ids)
@@ -19,6 +22,8 @@ pub fn take_step(edit store: Store, batch_size: BatchSize) -> Step? {
 
 // Returns false if there's nothing left to merge.
 pub fn merge_once(edit store: Store) -> Bool {
+  claim every id, _ in old store.catalog.homes { store.catalog.homes.has(id) }
+
   numbers = compaction.next_merge(store.catalog, segment.capacity) else return false
   repack_segments(edit store, numbers)
   true

@@ -57,6 +57,8 @@ pub fn view<R: Owned, E>(folder: Path, work: fn(Store) -> R fails E) -> R {
 
 // Runs `work` with no other writer, and saves all that it did, or nothing if it fails.
 pub fn change<R, E>(folder: Path, work: fn(edit Store) -> R fails E) -> R {
+  claim before io.remove(_, _) { Store.save_catalog returned _ }
+
   check_exists(folder)
   _writing = wait_for_turn(folder)
   var store = load(folder)
@@ -90,6 +92,11 @@ fn Store.save_catalog(self) { io.save("{@folder}/catalog", block.encode(@catalog
 
 // Does nothing while there's a reader, which may be using an earlier catalog.
 fn Store.remove_unused_files(self) {
+  // No current document's segment is ever removed.
+  claim before Store.remove_segment_file(_, number) {
+    every _, home in @catalog.homes { home.segment != number }
+  }
+
   _alone = io.lock("{@folder}/segments/", 0s) catch io.Error { reason: :busy, .. } { return }
 
   _ = file_changes.remove_temps("{@folder}/segments")
@@ -150,6 +157,9 @@ pub fn Store.publish(edit self, draft: Rules) {
 
 // Saves the segment, and makes it the home of its documents.
 pub fn Store.seal(edit self, built: Segment) {
+  claim before Catalog.admit(_, _) { io.save returned _ }
+  claim every id, _ in old @catalog.homes { @catalog.homes.has(id) }
+
   number = @catalog.next_segment
   io.save(@segment_path(number), segment_file.encode(built, number))
   @catalog.admit(built)
