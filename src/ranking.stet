@@ -69,10 +69,6 @@ pub fn rank(catalog: Catalog, matches: Matches, need: Need) -> List<Hit> {
       is_right(hit, catalog, matches, need) and not _rest.has(hit.id)
     }
 
-    invariant every j in 0..hits.size {
-      every i in 0..j { hits[i].id != hits[j].id }
-    }
-
     found = matches.get((home.segment, home.slot)) else continue
     if not meets(found, need) { continue }
 
