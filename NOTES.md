@@ -20,3 +20,23 @@
 5. The report says that nothing is left only when that's so, and the index then answers exactly as a
    fresh one would.
 6. A crash or a full disk never loses a change that was confirmed, and never leaves half of one.
+
+## Other rules
+- An id is unique across languages. Adding one again replaces the document, and within one input the
+  last line wins.
+- One bad line refuses a whole `add`, and one unknown id a whole `remove`.
+- Language tags ignore case, and there's no fallback from `pt-br` to `pt`. A language with no table
+  is only folded and split.
+- Accents count, unless a table replaces them. Full-width forms and invisible characters don't.
+- A document has a query's word if it has all of that word's terms, anywhere. There are no phrases.
+- A word that a document's rules ignore isn't needed to find it. A query of only such words finds
+  nothing.
+- Titles are searched like the text. Scores are BM25, over the current documents of the same
+  language, and ties go by id.
+- A heading may be repeated. Two results for one ending or compound are refused.
+- Publishing the latest rule file again does nothing. Any other text makes a new version, even in
+  the middle of a reindex, and the remaining work is worked out afresh.
+- New documents always get the latest rules. Nothing is reindexed or merged until it's asked for.
+- Writers take turns, and `add` keeps its turn until its input ends. A search doesn't wait for them.
+- A removed document's text stays on disk until its segment is vacated, by `reindex` or `compact`. If
+  a reader is running then, the file stays until a later change.
