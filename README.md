@@ -74,15 +74,16 @@ Proved:
   segment current exactly when its examination found no change.
 - The plan reindexes only marked documents, repacks nothing until they're done, and ends exactly
   when every segment is current. The backlog has exactly the marked documents and stale segments.
-- Reindexing and merging drop no document from the catalog. Segment files are removed only after the
-  catalog is saved, and never one that holds a current document.
+- Reindexing and merging drop no document from the catalog. A change cleans up only after it has
+  saved the catalog, and the cleanup never picks a segment that holds a current document.
 
 Checked on every call: a repacked segment has the latest rules' terms for all its words, and every
 block that's read has the right checksum.
 
 Only tested: how rules turn words into terms, building and saving a segment's vocabulary and
-postings, finding the matches by each segment's own rules, the scores, and the printed reports. So is
-the whole promise that the finished index answers as a fresh one does, on generated histories.
+postings, passing each saved vocabulary to its examination, finding the matches by each segment's own
+rules, the scores, and the printed reports. So is the whole promise that the finished index answers
+as a fresh one does, on generated histories.
 Crashes, power cuts, failing disks and concurrent commands are tested by simulation.
 
 ## Size
