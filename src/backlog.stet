@@ -47,9 +47,10 @@ pub type BatchSize = Int where it >= 1, "must be 1 or more"
 pub type Step = reindex(List<DocumentId>) | repack(SegmentNumber)
 
 pub fn next_step(catalog: Catalog, batch_size: BatchSize) -> Step? {
-  // Only affected documents are reindexed.
+  // Only affected documents are reindexed, and no more at once than fit in a segment.
   claim if result is some(:reindex(ids)) {
-    1 <= ids.size <= batch_size and every id in ids { is_affected(catalog, id) }
+    1 <= ids.size <= min(batch_size, segment.capacity)
+      and every id in ids { is_affected(catalog, id) }
   }
 
   // They all go before any repacking.

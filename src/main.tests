@@ -105,6 +105,31 @@ test "search needs every word, unless any will do" with scenarios {
   })
 }
 
+// Adds an English document that has no title.
+fn add_text(id: DocumentId, text: Str) {
+  _ = sift("add s -", Document { id, language: "en", text }.to_json())
+}
+
+test "a word of several terms needs them all" with scenarios {
+  with_store(() => {
+    add_text("all", "home a buy to")
+    for term in ["to", "buy", "a", "home"] {
+      add_text("no-{term}", "to buy a home".replace(term, ""))
+    }
+
+    expect found(each("to-buy-a-home", "to-buy-a-home --any")) == "all"
+  })
+}
+
+test "a word of several terms counts as often as the rarest of them" with scenarios {
+  with_store(() => {
+    add_text("new", "low low low cost housing housing")
+    expect sift("search s {each("cost-low-housing", "low-cost-housing", "low-housing-cost")}")
+      == sift("search s cost")
+    expect sift("search s housing") != sift("search s cost")
+  })
+}
+
 test "after a rule change, each segment is searched by its own rules" with scenarios {
   with_store(() => {
     expect sift("publish s v2")
@@ -242,7 +267,15 @@ test "a damaged file is named" with scenarios {
   })
 }
 
+// Swaps the first segment for that of another store, so that its checksums are right.
+fn swap_first_segment(other_rules: Str, other_guidance: Str) {
+  write_file("other", other_rules)
+  for command in ["init t other", "add t -"] { _ = sift(command, other_guidance) }
+  write_file("s/segments/1", read_file_bytes("t/segments/1") else panic("it was just added"))
+}
+
 test "verify notices a segment from another store, whose checksums are right" with scenarios {
+  wrong_documents = "doesn't have the documents that the catalog says"
   (other_rules, other_guidance, problem) = each(
     ("", "{guidance}", "differs from a fresh index of its documents"),
     (
@@ -250,20 +283,18 @@ test "verify notices a segment from another store, whose checksums are right" wi
       guidance.replace("families", "people"),
       "has other affected documents than the catalog says",
     ),
-    (
-      first_rules,
-      guidance.replace(`"rent"`, `"other"`),
-      "doesn't have the documents that the catalog says",
-    ),
+    (first_rules, guidance.replace(`"rent"`, `"other"`), wrong_documents),
+    (first_rules, guidance.replace("La renta", "La"), wrong_documents),
+    (first_rules, guidance.replace("La renta", "La renta baja"), wrong_documents),
+    (first_rules, guidance.replace(`"es"`, `"gl"`).replace("La renta", "renta"), wrong_documents),
+    (first_rules, guidance.lines()[..2].join("\n"), wrong_documents),
   )
 
   with_store(() => {
     _ = sift("publish s v2")
     expect sift("verify s") == "every segment matches a fresh index of its documents\n"
 
-    write_file("other", other_rules)
-    for command in ["init t other", "add t -"] { _ = sift(command, other_guidance) }
-    write_file("s/segments/1", read_file_bytes("t/segments/1") else panic("it was just added"))
+    swap_first_segment(other_rules, other_guidance)
     expect run_command("verify s")
       == CommandResult { exit_code: 4, stderr: "sift: segment 1 {problem}\n" }
   })
