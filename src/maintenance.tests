@@ -2,10 +2,13 @@
 import system { FakeDisk }
 import ./backlog { Backlog }
 import ./document { Document }
-import ./ranking { Need }
+import ./ranking { Hit, Need }
 import ./rules { Rules, Version }
-import ./samples { SampleDocument, SampleRule, SampleWord, plain_terms, rules_of, text_of }
+import ./samples {
+  SampleDocument, SampleLanguage, SampleRule, SampleWord, plain_terms, rules_of, text_of,
+}
 import ./search { Query }
+import ./verification
 
 with Fs, Disk, FileInfo, FileControl = FakeDisk.new()
 
@@ -44,13 +47,68 @@ fn version_of(opened: Store, id: DocumentId) -> Version {
   opened.catalog.segments[opened.catalog.homes[id].segment].version
 }
 
-fn is_found(document: Document, tables: Rules, query: Query) -> Bool {
+// How often a document has a query's word, or none if its rules ignore that word.
+fn frequency(document: Document, tables: Rules, word: Str) -> Int? {
   terms = plain_terms(document, tables)
-  outcomes = query.text.words()
-    .map(word => tables.terms(document.language, word))
-    .filter(wanted => not wanted.is_empty())
-    .map(wanted => wanted.all(term => terms.has(term)))
-  outcomes.has(true) and (query.need is :any_word or not outcomes.has(false))
+  tables.terms(document.language, word).map(wanted => terms.count(term => term == wanted)).min()
+}
+
+// A document as the rules that it's read by see it.
+data Seen { document: Document, version: Version, length: Int, frequencies: List<Int?> }
+
+// The textbook's formula, with k1 = 1.2 and b = 0.75.
+fn bm25(seen: Seen, peers: [Seen]) -> F64 {
+  average_length = F64(peers.sum(peer => peer.length)) / F64(peers.size)
+  var score = 0.0
+  for at, count in seen.frequencies {
+    f = F64(count else continue)
+    having = F64(peers.count(peer => peer.frequencies[at] is some(n) and n > 0))
+    idf = ((F64(peers.size) + 1.0) / (having + 0.5)).ln()
+    score += idf * f * 2.2 / (f + 1.2 * (0.25 + 0.75 * F64(seen.length) / average_length))
+  }
+
+  score
+}
+
+fn expected_hits(opened: Store, model: Model, query: Query) -> Map<DocumentId, Hit> {
+  words = Set.of(query.text.words().list()).keys()
+  everything = model.documents.map((id, document) => {
+    version = version_of(opened, id)
+    tables = model.versions[version - 1]
+    frequencies = words.map(word => frequency(document, tables, word))
+    Seen { document, version, length: plain_terms(document, tables).size, frequencies }
+  })
+
+  var hits = Map<DocumentId, Hit>()
+  for language, peers in everything.group_by(seen => seen.document.language) {
+    if query.language is some(wanted) and wanted != language { continue }
+
+    for seen in peers {
+      outcomes = seen.frequencies.filter_map(count => count.map(n => n > 0))
+      if outcomes.has(true) and (query.need is :any_word or not outcomes.has(false)) {
+        id = seen.document.id
+        hits[id] = Hit { id, version: seen.version, score: bm25(seen, peers) }
+      }
+    }
+  }
+
+  hits
+}
+
+fn check_answer(opened: Store, model: Model, query: Query) {
+  expected = expected_hits(opened, model, query)
+  answer = search.run(opened, query)
+  expect answer.total == expected.size
+  expect answer.best.map(((hit, _)) => hit.id).sorted() == expected.keys().sorted()
+  for (hit, document) in answer.best {
+    expect (document, hit.version) == (model.documents[hit.id], expected[hit.id].version)
+    expect (hit.score - expected[hit.id].score).abs() < 1e-12  // The formulas round differently.
+  }
+
+  for at in 1..answer.best.size {
+    (above, below) = (answer.best[at - 1].0, answer.best[at].0)
+    expect above.score > below.score or (above.score == below.score and above.id < below.id)
+  }
 }
 
 fn reads_differently(document: Document, before: Rules, after: Rules) -> Bool {
@@ -60,16 +118,9 @@ fn reads_differently(document: Document, before: Rules, after: Rules) -> Bool {
 
 fn check_agrees(opened: Store, model: Model, queries: [Query]) {
   expect opened.documents(opened.catalog.homes.keys()) == model.documents
+  expect verification.verify(opened) succeeds
 
-  for query in queries {
-    expected = model.documents
-      .filter(
-        (id, document) => is_found(document, model.versions[version_of(opened, id) - 1], query)
-      )
-      .map((id, _) => (id, version_of(opened, id)))
-    expect search.run(opened, query).best.map(((hit, _)) => (hit.id, hit.version)).sorted()
-      == expected.sorted()
-  }
+  for query in queries { check_answer(opened, model, query) }
 
   latest = model.versions[model.versions.size - 1]
   affected = model.documents.filter(
@@ -82,10 +133,12 @@ fn check_agrees(opened: Store, model: Model, queries: [Query]) {
   expect Backlog.of(opened.catalog).affected.sorted() == affected.keys().sorted()
 }
 
-// Each sample word alone, and then the given words together.
+// Each sample word alone, and then the given words together, in all languages and in each.
 fn queries_with(words: [SampleWord], need: Need) -> List<Query> {
   texts = SampleWord.all.map(word => text_of([word])) + [text_of(words)]
-  texts.map(text => Query { text, language: none, need, limit: Name.all.size })
+  queries = texts.map(text => Query { text, language: none, need, limit: Name.all.size })
+  together = queries[queries.size - 1]
+  queries + SampleLanguage.all.map(language => Query { ..together, language: language.tag })
 }
 
 fn scores(folder: Path, query: Query) -> List<(DocumentId, F64)> {
@@ -117,7 +170,7 @@ fn History.play<E>(self, after_each: fn(Model) fails E) -> Model {
   model
 }
 
-test "at every point, each document is found once, by the rules that its result names" (
+test "at every point, each document is found once, and scored by the rules that its result names" (
   history: History,
   words: [SampleWord; 2],
   need: Need,

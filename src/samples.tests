@@ -16,6 +16,10 @@ pub table SampleWord | text: Str {
   email              | "e-mail"
   child              | "child"
   childcare          | "Childcare"
+  three_terms        | "child-care-forms"
+  care               | "care"
+  cafe               | "cafe"
+  cafes              | "Cafés"
   housing            | "住房"
   room               | "房"
   dash               | "—"
@@ -29,6 +33,9 @@ pub table SampleRule | lines: Str {
   hyphens            | "[en es]\njoin -"
   compound           | "[en]\nsplit childcare = child care"
   dictionary         | "[en es]\nword 住房"
+  accents            | "[en es]\nreplace é = e"
+  no_hyphens         | "[es]\nreplace - ="
+  long_stems         | "[en]\nmin-stem 5"
   unused             | "[en]\nignore whom"
 }
 
