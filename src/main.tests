@@ -1,4 +1,6 @@
 // These tests run the real main on a simulated machine.
+import sim
+import tasks
 import server/scenarios {
   CommandResult, check_all_or_nothing, check_concurrent, read_file_bytes, run_command, write_file,
 }
@@ -361,4 +363,48 @@ test "two commands at once act as if one ran after the other" (
     _ = sift("publish s v2")
     check_concurrent(first.arguments, second.arguments, reads: ["list s", "status s"])
   })
+}
+
+// Each merge is a change of its own, so the segments that are left depend on the order. The answers
+// mustn't.
+test "a command beside compact does what it would have done alone" with scenarios {
+  command = each(
+    "add STORE revised",
+    "remove STORE food rent",
+    "publish STORE v1",
+    "reindex STORE",
+    "compact STORE",
+    "search STORE forms",
+    "verify STORE",
+  )
+
+  with_files(() => {
+    write_file("revised", food.replace("No forms", "Families"))
+    for step in [
+      "init STORE v1",
+      "add STORE guidance",
+      "add STORE food",
+      "publish STORE v2",
+      "reindex STORE --batch 1 --steps 1",
+    ] {
+      _ = in_both_stores(step)
+    }
+
+    alone = sift(command.replace("STORE", "t"))
+    racing: List<Text> = ["compact s", command.replace("STORE", "s")]
+    printed = simulate(only: [], () => tasks.map(racing, arguments => sift(arguments)))
+
+    // The others print the numbers of segments, or how many there are.
+    if command.cut(' ').0 is "add" | "remove" | "search" | "verify" { expect printed[1] == alone }
+
+    _ = in_both_stores("reindex STORE")
+    for reading in ["verify STORE", "list STORE", "search STORE family forms renta --any"] {
+      (raced, unraced) = in_both_stores(reading)
+      expect raced == unraced
+    }
+  })
+}
+
+fn in_both_stores(command: Str) -> (Text, Text) {
+  (sift(command.replace("STORE", "s")), sift(command.replace("STORE", "t")))
 }
