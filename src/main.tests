@@ -302,6 +302,25 @@ test "verify notices a segment from another store, whose checksums are right" wi
   })
 }
 
+// An earlier build saved this store in the middle of a reindex, and gave these answers. It has
+// every kind of rule, superseded copies, and a segment of several blocks. Never save it again to
+// make the test pass, since people have stores like it. For a new format, add another beside it.
+const saved_store = embed "../test/saved/store/"
+const saved_session: [u8] = embed "../test/saved/session.txt"
+
+test "a store that an earlier build saved still answers as it did" with scenarios {
+  with_files(() => {
+    _ = sift("init s v1")  // This makes the empty folder, which git doesn't keep.
+    for (name, contents) in saved_store { write_file("s/{name}", contents) }
+
+    session = saved_session.utf8_lossy()
+    for exchange in session.trim_prefix("$ ").split_text("$ ") {
+      (command, printed) = exchange.cut('\n')
+      expect printed == sift(command)
+    }
+  })
+}
+
 test "whatever fails, a store is made whole or not at all" with scenarios {
   with_files(() => check_all_or_nothing("init s v1", reads: ["list s"]))
 }

@@ -1,0 +1,23 @@
+X�[en]
+replace ’ = '
+join '
+ignore a the for of and
+keep news
+ending s 's
+
+[es pt-br]
+replace á = a
+replace ó = o
+ignore el la las de para
+min-stem 4
+ending s
+
+[de]
+split wohngeldantrag = wohn geld antrag
+
+[zh]
+word 申请
+
+[th]
+word บ้าน
+e�ܼ
