@@ -3,6 +3,7 @@ import bytes { Bytes }
 import ./analysis
 import ./document { Document }
 import ./language { Language }
+import ./model { has_word, word_terms, words_of }
 import ./rules { Rules, Version }
 
 // The most documents that are put in one segment.
@@ -29,33 +30,121 @@ pub data Segment {
 
 pub type Occurrences = Map<(Language, Text), List<Slot>>
 
+pub spec fn lists(vocabulary: [Word], language: Language, spelling: Str, slot: Int) -> Bool {
+  any word in vocabulary {
+    word.language == language and word.spelling == spelling and word.slots.has(slot)
+  }
+}
+
+// Each document is listed under all of its original words, and under no other.
+pub spec fn is_vocabulary_of(vocabulary: [Word], documents: [Document]) -> Bool {
+  every language: Language, spelling: Text, slot: Slot {
+    lists(vocabulary, language, spelling, slot)
+      == (slot < documents.size and has_word(documents[slot], language, spelling))
+  }
+}
+
+pub spec fn has_terms_by(vocabulary: [Word], rules: Rules) -> Bool {
+  every word in vocabulary {
+    word.terms == word_terms(rules, word.language, word.spelling)
+  }
+}
+
 // Indexes the titles and texts. The rules run once for each distinct word.
 pub fn build(take documents: List<Document>, rules: Rules, version: Version) -> Segment {
-  var vocabulary = List<Word>(), occurrences: Occurrences = Map()
+  claim result.documents == documents and result.built_with == version
+  claim is_vocabulary_of(result.vocabulary, documents)
+  claim has_terms_by(result.vocabulary, rules)
 
-  // These two run parallel to the vocabulary. The second has positions in `occurrences`.
-  var seen = Set<(Str, Str)>(), term_positions = List<List<Int>>()
-
+  var indexer = Indexer {}
   for slot, document in documents {
-    language = document.language
-    for spelling in original_words(document) {
-      at = seen.position((language, spelling)) else {
-        terms = rules.terms(language, spelling)
-        term_positions.push(terms.map(term => occurrences.position_or_insert((language, term), [])))
-        vocabulary.push(Word { language, spelling, terms, slots: [] })
-        seen.add((language, spelling))
-        vocabulary.size - 1
-      }
+    invariant has_terms_by(indexer.vocabulary, rules)
+    invariant is_vocabulary_of(indexer.vocabulary, documents[..slot])
 
-      if vocabulary[at].slots.last() != slot { vocabulary[at].slots.push(slot) }
-      for position in term_positions[at] { occurrences.value_at(position).push(slot) }
-    }
+    indexer.add_document(document, slot, rules)
   }
 
+  Indexer { vocabulary, occurrences, .. } = take indexer
   assemble(version, documents, vocabulary, occurrences)
 }
 
+type Indexer {
+  vocabulary: List<Word> = [],
+  occurrences: Occurrences = Map(),
+  seen: Set<(Str, Str)> = Set(),
+  term_positions: List<List<Int>> = [],
+}
+  // The last two run parallel to the vocabulary, and the positions are in `occurrences`.
+  claim @seen.size == @vocabulary.size and @term_positions.size == @vocabulary.size
+  claim every at, word in @vocabulary { @seen.keys()[at] == (word.language, word.spelling) }
+
+fn Indexer.add_document(edit self, document: Document, new_slot: Slot, rules: Rules) {
+  from document
+  proved require has_terms_by(@vocabulary, rules)
+
+  claim has_terms_by(@vocabulary, rules)
+  claim every language: Language, spelling: Text, slot: Slot {
+    lists(@vocabulary, language, spelling, slot)
+      == (lists(old @vocabulary, language, spelling, slot)
+        or (slot == new_slot and has_word(document, language, spelling)))
+  }
+
+  words = original_words(document)
+  for done, word in words {
+    invariant has_terms_by(@vocabulary, rules)
+    invariant every language: Language, spelling: Text, slot: Slot {
+      lists(@vocabulary, language, spelling, slot)
+        == (lists(old @vocabulary, language, spelling, slot)
+          or (slot == new_slot and language == document.language and words[..done].has(spelling)))
+    }
+
+    at = @find_or_add(document.language, word, rules)
+    @add_occurrence(at, new_slot)
+  }
+}
+
+// Returns the word's position in the vocabulary.
+fn Indexer.find_or_add(edit self, tag: Language, word: Str, rules: Rules) -> Size {
+  from tag, word
+
+  claim result < @vocabulary.size
+  claim @vocabulary[result].language == tag and @vocabulary[result].spelling == word
+  claim if has_terms_by(old @vocabulary, rules) { has_terms_by(@vocabulary, rules) }
+  claim every language: Language, spelling: Text, slot: Slot {
+    lists(@vocabulary, language, spelling, slot) == lists(old @vocabulary, language, spelling, slot)
+  }
+
+  if @seen.position((tag, word)) is some(at) { return at }
+
+  terms = rules.terms(tag, word)
+  prove terms == word_terms(rules, tag, word) by { unfold word_terms(rules, tag, word) }
+  @term_positions.push(terms.map(term => @occurrences.position_or_insert((tag, term), [])))
+  @vocabulary.push(Word { language: tag, spelling: word, terms, slots: [] })
+  @seen.add((tag, word))
+  @vocabulary.size - 1
+}
+
+fn Indexer.add_occurrence(edit self, at: Size, new_slot: Slot) {
+  require at < @vocabulary.size
+
+  spec word = (old @vocabulary)[at]
+  claim every rules: Rules {
+    if has_terms_by(old @vocabulary, rules) { has_terms_by(@vocabulary, rules) }
+  }
+
+  claim every language: Language, spelling: Text, slot: Slot {
+    lists(@vocabulary, language, spelling, slot)
+      == (lists(old @vocabulary, language, spelling, slot)
+        or (slot == new_slot and language == word.language and spelling == word.spelling))
+  }
+
+  if @vocabulary[at].slots.last() != new_slot { @vocabulary[at].slots.push(new_slot) }
+  for position in @term_positions[at] { @occurrences.value_at(position).push(new_slot) }
+}
+
 fn original_words(document: Document) -> List<Str> {
+  claim result == words_of(document)
+
   analysis.original_words(document.title) + analysis.original_words(document.text)
 }
 
@@ -66,6 +155,9 @@ pub fn assemble(
   take words: List<Word>,
   take occurrences: Occurrences,
 ) -> Segment {
+  claim result.documents == documents and result.built_with == built_with
+  claim is_permutation(result.vocabulary, words)
+
   var vocabulary = words
   vocabulary.sort_by(word => (word.language[..], word.spelling[..]))
 
