@@ -29,3 +29,25 @@ pub spec fn word_terms(rules: Rules, language: Language, word: Str) -> [Text] {
   opaque
   known_terms(rules, language, word) else []
 }
+
+// Which of a document's terms to count. Counting them all gives its length.
+pub type Counted = one_term(Language, Text) | all_terms
+
+pub spec fn Counted.covers(self, language: Language, term: Text) -> Bool {
+  match self {
+    :one_term(wanted_language, wanted) => language == wanted_language and term == wanted
+    :all_terms => true
+  }
+}
+
+pub spec fn Counted.among(self, language: Language, terms: [Text]) -> Int {
+  terms.count(term => @covers(language, term))
+}
+
+pub spec fn Counted.in_words(self, language: Language, words: [Str], rules: Rules) -> Int {
+  words.sum(word => @among(language, word_terms(rules, language, word)))
+}
+
+pub spec fn frequency(document: Document, rules: Rules, counted: Counted) -> Int {
+  counted.in_words(document.language, words_of(document), rules)
+}

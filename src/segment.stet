@@ -3,7 +3,7 @@ import bytes { Bytes }
 import ./analysis
 import ./document { Document }
 import ./language { Language }
-import ./model { has_word, word_terms, words_of }
+import ./model { Counted, frequency, has_word, word_terms, words_of }
 import ./rules { Rules, Version }
 
 // The most documents that are put in one segment.
@@ -50,16 +50,49 @@ pub spec fn has_terms_by(vocabulary: [Word], rules: Rules) -> Bool {
   }
 }
 
+pub spec fn tally(postings: [Postings], counted: Counted, slot: Slot) -> Int {
+  postings.sum(list => if counted.covers(list.language, list.term) {
+    list.occurrences.count_of(slot)
+  } else {
+    0
+  })
+}
+
+// The same, before they're assembled.
+pub spec fn tally_so_far(occurrences: Occurrences, counted: Counted, slot: Slot) -> Int {
+  occurrences.entry_list().sum(entry => if counted.covers(entry.key.0, entry.key.1) {
+    entry.value.count_of(slot)
+  } else {
+    0
+  })
+}
+
+pub spec fn frequency_at(documents: [Document], rules: Rules, counted: Counted, slot: Slot) -> Int {
+  if slot < documents.size { frequency(documents[slot], rules, counted) } else { 0 }
+}
+
+// The vocabulary and the postings say just what these rules make of the documents.
+pub spec fn Segment.is_index_by(self, rules: Rules) -> Bool {
+  is_vocabulary_of(@vocabulary, @documents)
+    and has_terms_by(@vocabulary, rules)
+    and every counted: Counted, slot: Slot {
+      tally(@postings, counted, slot) == frequency_at(@documents, rules, counted, slot)
+    }
+}
+
 // Indexes the titles and texts. The rules run once for each distinct word.
 pub fn build(take documents: List<Document>, rules: Rules, version: Version) -> Segment {
   claim result.documents == documents and result.built_with == version
-  claim is_vocabulary_of(result.vocabulary, documents)
-  claim has_terms_by(result.vocabulary, rules)
+  claim result.is_index_by(rules)
 
   var indexer = Indexer {}
   for slot, document in documents {
     invariant has_terms_by(indexer.vocabulary, rules)
     invariant is_vocabulary_of(indexer.vocabulary, documents[..slot])
+    invariant every counted: Counted, at: Slot {
+      tally_so_far(indexer.occurrences, counted, at)
+        == frequency_at(documents[..slot], rules, counted, at)
+    }
 
     indexer.add_document(document, slot, rules)
   }
@@ -77,6 +110,21 @@ type Indexer {
   // The last two run parallel to the vocabulary, and the positions are in `occurrences`.
   claim @seen.size == @vocabulary.size and @term_positions.size == @vocabulary.size
   claim every at, word in @vocabulary { @seen.keys()[at] == (word.language, word.spelling) }
+  claim every at, word in @vocabulary {
+    are_positions_of(@term_positions[at], word.language, word.terms, @occurrences)
+  }
+
+spec fn are_positions_of(
+  positions: [Int],
+  language: Language,
+  terms: [Text],
+  occurrences: Occurrences,
+) -> Bool {
+  positions.size == terms.size and every at, position in positions {
+    0 <= position < occurrences.size
+      and occurrences.entry_list()[position].key == (language, terms[at])
+  }
+}
 
 fn Indexer.add_document(edit self, document: Document, new_slot: Slot, rules: Rules) {
   from document
@@ -89,6 +137,12 @@ fn Indexer.add_document(edit self, document: Document, new_slot: Slot, rules: Ru
         or (slot == new_slot and has_word(document, language, spelling)))
   }
 
+  claim every counted: Counted, slot: Slot {
+    tally_so_far(@occurrences, counted, slot)
+      == tally_so_far(old @occurrences, counted, slot)
+        + (if slot == new_slot { frequency(document, rules, counted) } else { 0 })
+  }
+
   words = original_words(document)
   for done, word in words {
     invariant has_terms_by(@vocabulary, rules)
@@ -96,6 +150,16 @@ fn Indexer.add_document(edit self, document: Document, new_slot: Slot, rules: Ru
       lists(@vocabulary, language, spelling, slot)
         == (lists(old @vocabulary, language, spelling, slot)
           or (slot == new_slot and language == document.language and words[..done].has(spelling)))
+    }
+
+    invariant every counted: Counted, slot: Slot {
+      tally_so_far(@occurrences, counted, slot)
+        == tally_so_far(old @occurrences, counted, slot)
+          + (if slot == new_slot {
+            counted.in_words(document.language, words[..done], rules)
+          } else {
+            0
+          })
     }
 
     at = @find_or_add(document.language, word, rules)
@@ -114,14 +178,34 @@ fn Indexer.find_or_add(edit self, tag: Language, word: Str, rules: Rules) -> Siz
     lists(@vocabulary, language, spelling, slot) == lists(old @vocabulary, language, spelling, slot)
   }
 
+  claim every counted: Counted, slot: Slot {
+    tally_so_far(@occurrences, counted, slot) == tally_so_far(old @occurrences, counted, slot)
+  }
+
   if @seen.position((tag, word)) is some(at) { return at }
 
   terms = rules.terms(tag, word)
   prove terms == word_terms(rules, tag, word) by { unfold word_terms(rules, tag, word) }
-  @term_positions.push(terms.map(term => @occurrences.position_or_insert((tag, term), [])))
+  @term_positions.push(positions_of(tag, terms, edit @occurrences))
   @vocabulary.push(Word { language: tag, spelling: word, terms, slots: [] })
   @seen.add((tag, word))
   @vocabulary.size - 1
+}
+
+// A term that's new gets an empty list.
+fn positions_of(language: Language, terms: [Text], edit occurrences: Occurrences) -> List<Int> {
+  claim are_positions_of(result, language, terms, occurrences)
+  claim keeps_positions(old occurrences, occurrences)
+  claim every counted: Counted, slot: Slot {
+    tally_so_far(occurrences, counted, slot) == tally_so_far(old occurrences, counted, slot)
+  }
+
+  terms.map(term => occurrences.position_or_insert((language, term), []))
+}
+
+spec fn keeps_positions(before: Occurrences, after: Occurrences) -> Bool {
+  before.size <= after.size
+    and every at, entry in before.entry_list() { after.entry_list()[at].key == entry.key }
 }
 
 fn Indexer.add_occurrence(edit self, at: Size, new_slot: Slot) {
@@ -138,8 +222,23 @@ fn Indexer.add_occurrence(edit self, at: Size, new_slot: Slot) {
         or (slot == new_slot and language == word.language and spelling == word.spelling))
   }
 
+  claim every counted: Counted, slot: Slot {
+    tally_so_far(@occurrences, counted, slot)
+      == tally_so_far(old @occurrences, counted, slot)
+        + (if slot == new_slot { counted.among(word.language, word.terms) } else { 0 })
+  }
+
   if @vocabulary[at].slots.last() != new_slot { @vocabulary[at].slots.push(new_slot) }
-  for position in @term_positions[at] { @occurrences.value_at(position).push(new_slot) }
+  for done, position in @term_positions[at] {
+    invariant keeps_positions(old @occurrences, @occurrences)
+    invariant every counted: Counted, slot: Slot {
+      tally_so_far(@occurrences, counted, slot)
+        == tally_so_far(old @occurrences, counted, slot)
+          + (if slot == new_slot { counted.among(word.language, word.terms[..done]) } else { 0 })
+    }
+
+    @occurrences.value_at(position).push(new_slot)
+  }
 }
 
 fn original_words(document: Document) -> List<Str> {
@@ -157,6 +256,9 @@ pub fn assemble(
 ) -> Segment {
   claim result.documents == documents and result.built_with == built_with
   claim is_permutation(result.vocabulary, words)
+  claim every counted: Counted, slot: Slot {
+    tally(result.postings, counted, slot) == tally_so_far(occurrences, counted, slot)
+  }
 
   var vocabulary = words
   vocabulary.sort_by(word => (word.language[..], word.spelling[..]))
@@ -173,6 +275,7 @@ pub fn assemble(
 // Returns the number of terms in each document.
 pub fn Segment.lengths(self) -> List<Size> {
   claim result.size == @documents.size
+  claim every slot, length in result { length == tally(@postings, :all_terms, slot) }
 
   var lengths = List.filled(@documents.size, Size(0))
   for postings in @postings {
