@@ -51,3 +51,18 @@ pub spec fn Counted.in_words(self, language: Language, words: [Str], rules: Rule
 pub spec fn frequency(document: Document, rules: Rules, counted: Counted) -> Int {
   counted.in_words(document.language, words_of(document), rules)
 }
+
+// A rule change affects a document unless this holds.
+pub spec fn reads_same(document: Document, before: Rules, after: Rules) -> Bool {
+  every word in words_of(document) {
+    word_terms(before, document.language, word) == word_terms(after, document.language, word)
+  }
+}
+
+pub proof fn unaffected_keeps_terms(document: Document, before: Rules, after: Rules) {
+  claim if reads_same(document, before, after) {
+    every counted: Counted {
+      frequency(document, before, counted) == frequency(document, after, counted)
+    }
+  }
+}

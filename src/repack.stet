@@ -40,9 +40,7 @@ pub fn Repacker.add(edit self, source: Segment, kept: Set<Slot>) {
 // Returns none unless `rules` give identical terms for every word that was taken.
 pub fn Repacker.finish(take self, rules: Rules, version: Version) -> Segment? {
   claim if result is some(packed) {
-    packed.built_with == version and every word in packed.vocabulary {
-      rules.terms(word.language, word.spelling) == word.terms
-    }
+    packed.built_with == version and segment.has_terms_by(packed.vocabulary, rules)
   }
 
   Repacker { documents, words, occurrences } = take self

@@ -1,6 +1,7 @@
 // Finds out what new rules would change in a segment, from its vocabulary alone.
+import ./model { reads_same, word_terms }
 import ./rules { Rules }
-import ./segment { Slot, Word }
+import ./segment { Segment, Slot, Word, has_terms_by }
 
 pub data Change { word: Word, new_terms: List<Text> }
 
@@ -8,21 +9,34 @@ pub data Change { word: Word, new_terms: List<Text> }
 pub type Review { pub readonly changes: List<Change>, pub readonly affected: Set<Slot> }
   claim if @changes.is_empty() { @affected.is_empty() }
 
-pub fn examine(vocabulary: [Word], rules: Rules) -> Review {
-  // There are no changes exactly when the rules give identical terms for all the original words.
-  claim result.changes.is_empty()
-    == every word in vocabulary { rules.terms(word.language, word.spelling) == word.terms }
-
-  // A document is affected exactly when it has a word whose terms change.
-  claim every slot: Slot {
-    result.affected.has(slot) == any word in vocabulary {
-      word.slots.has(slot) and rules.terms(word.language, word.spelling) != word.terms
-    }
+pub spec fn changes_slot(vocabulary: [Word], rules: Rules, slot: Slot) -> Bool {
+  any word in vocabulary {
+    word.slots.has(slot) and word_terms(rules, word.language, word.spelling) != word.terms
   }
+}
+
+pub spec fn Review.is_of(self, vocabulary: [Word], rules: Rules) -> Bool {
+  // There are no changes exactly when the rules give identical terms for all the original words,
+  // and a document is affected exactly when it's listed under a word whose terms change.
+  @changes.is_empty() == has_terms_by(vocabulary, rules)
+    and every slot: Slot { @affected.has(slot) == changes_slot(vocabulary, rules, slot) }
+}
+
+pub fn examine(vocabulary: [Word], rules: Rules) -> Review {
+  claim result.is_of(vocabulary, rules)
 
   var changes = List<Change>(), affected = Set<Slot>()
-  for word in vocabulary {
+  for done, word in vocabulary {
+    invariant changes.is_empty() == has_terms_by(vocabulary[..done], rules)
+    invariant every slot: Slot {
+      affected.has(slot) == changes_slot(vocabulary[..done], rules, slot)
+    }
+
     new_terms = rules.terms(word.language, word.spelling)
+    prove new_terms == word_terms(rules, word.language, word.spelling) by {
+      unfold word_terms(rules, word.language, word.spelling)
+    }
+
     if new_terms != word.terms {
       affected.extend(word.slots)
       changes.push(Change { word, new_terms })
@@ -30,4 +44,41 @@ pub fn examine(vocabulary: [Word], rules: Rules) -> Review {
   }
 
   Review { changes, affected }
+}
+
+// The vocabulary shows just what reading each document's own words again would.
+pub proof fn vocabulary_is_enough(sealed: Segment, before: Rules, after: Rules) {
+  require sealed.is_index_by(before)
+
+  claim every slot: Slot {
+    changes_slot(sealed.vocabulary, after, slot)
+      == (slot < sealed.documents.size and not reads_same(sealed.documents[slot], before, after))
+  }
+
+  prove every word in sealed.vocabulary {
+    every slot in word.slots {
+      segment.lists(sealed.vocabulary, word.language, word.spelling, slot)
+    }
+  }
+}
+
+// A segment that's declared current has the terms that rebuilding it would give.
+pub proof fn unchanged_is_current(sealed: Segment, before: Rules, after: Rules) {
+  require sealed.is_index_by(before), has_terms_by(sealed.vocabulary, after)
+
+  claim every document in sealed.documents { reads_same(document, before, after) }
+  claim sealed.is_index_by(after)
+
+  vocabulary_is_enough(sealed, before, after)
+  prove every slot, document in sealed.documents {
+    not changes_slot(sealed.vocabulary, after, slot) and reads_same(document, before, after)
+  }
+
+  prove every document in sealed.documents {
+    every counted: model.Counted {
+      model.frequency(document, before, counted) == model.frequency(document, after, counted)
+    }
+  } by {
+    model.unaffected_keeps_terms(document, before, after)
+  }
 }
