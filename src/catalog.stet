@@ -10,6 +10,13 @@ import ./segment { Segment, SegmentNumber, Slot }
 // Where a document's current copy is, and what ranking needs to know about it.
 pub data Home { segment: SegmentNumber, slot: Slot, language: Language, length: Size }
 
+pub spec fn is_home_of(home: Home, id: DocumentId, sealed: Segment) -> Bool {
+  sealed.documents.get(home.slot) is some(document)
+    and document.id == id
+    and document.language == home.language
+    and home.length == segment.tally(sealed.postings, :all_terms, home.slot)
+}
+
 pub data Entry {
   built_with: Version,
   version: Version,  // the rules by which a query is read for this segment
@@ -53,11 +60,18 @@ pub fn Catalog.admit(edit self, sealed: Segment) {
   claim every document in sealed.documents {
     @homes.get(document.id) is some(home)
       and home.segment == old @next_segment
-      and sealed.documents.get(home.slot)?.id == document.id
+      and is_home_of(home, document.id, sealed)
   }
 
   claim every id: DocumentId {
     sealed.documents.any(document => document.id == id) or @homes.get(id) == (old @homes).get(id)
+  }
+
+  // It's current, and the other segments are as they were.
+  claim @version == old @version
+  claim @segments.get(old @next_segment)?.version == @version
+  claim every other: SegmentNumber {
+    other == old @next_segment or identical(@segments.get(other), (old @segments).get(other))
   }
 
   number = @next_segment
@@ -102,6 +116,8 @@ pub fn Catalog.publish(edit self, reviews: Map<SegmentNumber, Review>) {
       and entry.affected == reviews[number].affected
   }
 
+  claim every number, _ in @segments { (old @segments).has(number) }
+
   @version += 1
   for number, edit entry in @segments {
     entry.affected = reviews[number].affected
@@ -111,7 +127,10 @@ pub fn Catalog.publish(edit self, reviews: Map<SegmentNumber, Review>) {
 
 // Forgets the segments that are no longer any document's home.
 pub fn Catalog.drop_vacant_segments(edit self) {
-  claim identical(@homes, old @homes)
+  claim identical(@homes, old @homes) and @version == old @version
+  claim every number, entry in @segments {
+    (old @segments).get(number) is some(before) and identical(entry, before)
+  }
 
   var occupied = Set<SegmentNumber>()
   for _, home in @homes { occupied.add(home.segment) }

@@ -16,6 +16,8 @@ pub spec fn changes_slot(vocabulary: [Word], rules: Rules, slot: Slot) -> Bool {
 }
 
 pub spec fn Review.is_of(self, vocabulary: [Word], rules: Rules) -> Bool {
+  opaque
+
   // There are no changes exactly when the rules give identical terms for all the original words,
   // and a document is affected exactly when it's listed under a word whose terms change.
   @changes.is_empty() == has_terms_by(vocabulary, rules)

@@ -73,6 +73,7 @@ pub spec fn frequency_at(documents: [Document], rules: Rules, counted: Counted, 
 
 // The vocabulary and the postings say just what these rules make of the documents.
 pub spec fn Segment.is_index_by(self, rules: Rules) -> Bool {
+  opaque
   is_vocabulary_of(@vocabulary, @documents)
     and has_terms_by(@vocabulary, rules)
     and every counted: Counted, slot: Slot {

@@ -4,6 +4,7 @@
 import bytes { Bytes }
 import io
 import ./block { Damaged }
+import ./contents { Contents }
 import ./document { Document }
 import ./language { Language }
 import ./rules { Version }
@@ -49,7 +50,27 @@ fn append(edit out: List<u8>, encoded: [u8]) -> Extent {
 
 pub type SegmentFile { file: io.File, directory: Directory }
 
+pub spec fn SegmentFile.number(self) -> SegmentNumber { @directory.number }
+
+// Each read so far has given a part of the segment that was saved. Proofs assume this, and this
+// module's tests check it.
+pub spec fn reads_back(contents: Contents) -> Bool {
+  (every SegmentFile.read_all(file) returned sealed {
+    contents.segments.get(file.number()) == sealed
+  })
+    and (every SegmentFile.vocabulary(file) returned words {
+      contents.segments.get(file.number()) is some(sealed) and sealed.vocabulary == words
+    })
+    and (every SegmentFile.documents(file, slots) returned found {
+      contents.segments.get(file.number()) is some(sealed)
+        and found.size == slots.size
+        and every at, slot in slots { sealed.documents.get(slot) == found[at] }
+    })
+}
+
 pub fn open(path: Path, number: SegmentNumber) -> SegmentFile {
+  claim if succeeds { result.number() == number }
+
   file = io.open(path)
   extent = directory_extent(file) else fail Damaged { file: file.name }
   directory = read_block<Directory>(file, extent)

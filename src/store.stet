@@ -12,6 +12,7 @@ import file_trees
 import io
 import ./block { Damaged }
 import ./catalog { Catalog }
+import ./contents { Contents, is_entry_of, review_updates_entry }
 import ./document { Document, DocumentId }
 import ./review { Review }
 import ./rules { InvalidRule, Rules, Version }
@@ -24,6 +25,19 @@ pub table FolderProblem | message: Str {
 }
 
 pub type Store { folder: Path, pub readonly catalog: Catalog }
+
+// All that's been saved and read so far agrees with `contents`. A proof can't see the disk, so it
+// assumes this.
+pub spec fn files_hold(contents: Contents) -> Bool {
+  segment_file.reads_back(contents)
+    and (every Store.save_segment(_, number, sealed) returned _ {
+      contents.segments.get(number) == sealed
+    })
+    and (every Store.save_rules(_, version, saved) returned _ {
+      contents.has_rules(version, saved)
+    })
+    and (every Store.rules(_, version) returned loaded { contents.has_rules(version, loaded) })
+}
 
 pub fn create(folder: Path, first_rules: Rules) {
   io.make_folders(folder)
@@ -130,28 +144,128 @@ pub fn Store.open_segment(self, number: SegmentNumber) -> SegmentFile {
 pub fn Store.documents(self, ids: [DocumentId]) -> Map<DocumentId, Document> {
   require ids.all(id => @catalog.homes.has(id))
 
+  claim if succeeds {
+    every id: DocumentId { result.has(id) == ids.has(id) }
+  }
+
+  claim every contents: Contents {
+    if succeeds and files_hold(contents) { contents.are_current(result, @catalog) }
+  }
+
   var found = Map<DocumentId, Document>()
-  for number, group in ids.group_by(id => @catalog.homes[id].segment) {
-    slots = group.map(id => @catalog.homes[id].slot)
-    for at, document in take @open_segment(number).documents(slots) {
-      if document.id != group[at] { fail Damaged { file: @segment_path(number).display() } }
-      found[group[at]] = document
+  groups = ids.group_by(id => @catalog.homes[id].segment)
+  prove every number, group in groups {
+    every id in group { ids.has(id) and @catalog.homes.get(id)?.segment == number }
+  }
+
+  for number, group in groups {
+    invariant every id: DocumentId {
+      found.has(id) == (ids.has(id) and not _rest.has(@catalog.homes[id].segment))
     }
+
+    invariant every contents: Contents {
+      if files_hold(contents) { contents.are_current(found, @catalog) }
+    }
+
+    @read_documents(number, group, edit found)
   }
 
   found
 }
 
+fn Store.read_documents(
+  self,
+  number: SegmentNumber,
+  ids: [DocumentId],
+  edit found: Map<DocumentId, Document>,
+) {
+  proved require every id in ids { @catalog.homes.get(id)?.segment == number }
+
+  claim if succeeds {
+    every id: DocumentId { found.has(id) == ((old found).has(id) or ids.has(id)) }
+  }
+
+  claim every contents: Contents {
+    if files_hold(contents) and contents.are_current(old found, @catalog) {
+      contents.are_current(found, @catalog)
+    }
+  }
+
+  slots = ids.map(id => @catalog.homes[id].slot)
+  for at, document in take @open_segment(number).documents(slots) {
+    if document.id != ids[at] { fail Damaged { file: @segment_path(number).display() } }
+    found[ids[at]] = document
+  }
+}
+
 pub fn Store.examine(self, draft: Rules) -> Map<SegmentNumber, Review> {
-  Map.of(
-    @catalog.segments.keys(),
-    number => (number, review.examine(@open_segment(number).vocabulary(), draft)),
-  )
+  claim every contents: Contents {
+    if succeeds and files_hold(contents) { contents.are_reviews(result, @catalog, draft) }
+  }
+
+  var reviews = Map<SegmentNumber, Review>()
+  for number, _ in @catalog.segments {
+    invariant every other, _ in @catalog.segments { _rest.has(other) or reviews.has(other) }
+    invariant every contents: Contents {
+      if files_hold(contents) {
+        every other, found in reviews {
+          contents.segments.get(other) is some(sealed) and found.is_of(sealed.vocabulary, draft)
+        }
+      }
+    }
+
+    reviews[number] = @examine_segment(number, draft)
+  }
+
+  reviews
+}
+
+fn Store.examine_segment(self, number: SegmentNumber, draft: Rules) -> Review {
+  claim every contents: Contents {
+    if succeeds and files_hold(contents) {
+      contents.segments.get(number) is some(sealed) and result.is_of(sealed.vocabulary, draft)
+    }
+  }
+
+  review.examine(@open_segment(number).vocabulary(), draft)
 }
 
 // Makes these the latest rules. It marks the documents that they affect, but reindexes nothing.
 pub fn Store.publish(edit self, draft: Rules) {
-  @catalog.publish(@examine(draft))
+  claim identical(@catalog.homes, old @catalog.homes)
+  claim every contents: Contents {
+    if succeeds and files_hold(contents) and contents.fits(old @catalog) {
+      contents.fits(@catalog) and contents.has_rules(@catalog.version, draft)
+    }
+  }
+
+  // No earlier rule file is overwritten.
+  claim before Store.save_rules(_, version, _) { version > old @catalog.version }
+
+  reviews = @examine(draft)
+  prove every contents: Contents {
+    every number, before in @catalog.segments {
+      if files_hold(contents) and contents.fits(@catalog) {
+        every entry: catalog.Entry {
+          if entry.affected == reviews[number].affected {
+            is_entry_of(entry, contents.segments[number], contents.rules[before.version], draft)
+              and if reviews[number].changes.is_empty() {
+                is_entry_of(entry, contents.segments[number], draft, draft)
+              }
+          }
+        }
+      }
+    }
+  } by {
+    review_updates_entry(
+      contents.segments[number],
+      contents.rules[before.version],
+      draft,
+      reviews[number],
+    )
+  }
+
+  @catalog.publish(reviews)
   @save_rules(@catalog.version, draft)
 }
 
@@ -160,10 +274,41 @@ pub fn Store.seal(edit self, built: Segment) {
   claim before Catalog.admit(_, _) { io.save returned _ }
   claim every id, _ in old @catalog.homes { @catalog.homes.has(id) }
 
-  number = @catalog.next_segment
-  io.save(@segment_path(number), segment_file.encode(built, number))
+  // Nor is any earlier segment.
+  claim before Store.save_segment(_, number, _) { number == old @catalog.next_segment }
+
+  // Its documents become the current ones, and no other changes.
+  claim every contents: Contents {
+    if succeeds
+        and files_hold(contents)
+        and contents.fits(old @catalog)
+        and built.is_index_by(contents.rules[old @catalog.version]) {
+      contents.fits(@catalog) and every id: DocumentId {
+        if built.documents.any(document => document.id == id) {
+          contents.document(@catalog, id) is some(current)
+            and current.id == id
+            and built.documents.has(current)
+        } else {
+          contents.document(@catalog, id) == contents.document(old @catalog, id)
+        }
+      }
+    }
+  }
+
+  @save_segment(@catalog.next_segment, built)
   @catalog.admit(built)
 }
 
+fn Store.save_segment(self, number: SegmentNumber, sealed: Segment) {
+  io.save(@segment_path(number), segment_file.encode(sealed, number))
+}
+
 // Returns false if there's no such document.
-pub fn Store.remove(edit self, id: DocumentId) -> Bool { @catalog.remove(id) }
+pub fn Store.remove(edit self, id: DocumentId) -> Bool {
+  claim not @catalog.homes.has(id)
+  claim every contents: Contents {
+    if contents.fits(old @catalog) { contents.fits(@catalog) }
+  }
+
+  @catalog.remove(id)
+}
