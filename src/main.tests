@@ -302,6 +302,31 @@ test "verify notices a segment from another store, whose checksums are right" wi
   })
 }
 
+test "a segment from another store can't bring a removed document back" with scenarios {
+  (preparation, command) =
+    each(("status s", "compact s"), ("publish s v2", "reindex s"), ("status s", "show s renta"))
+  other_guidance = each(guidance.replace(`"renta"`, `"rent"`), guidance.lines()[..2].join("\n"))
+  with_store(() => {
+    for step in ["remove s rent care", preparation] { _ = sift(step) }
+    before = sift("list s")
+
+    swap_first_segment(first_rules, other_guidance)
+    expect run_command(command)
+      == CommandResult { exit_code: 4, stderr: "sift: s/segments/1 is damaged\n" }
+    expect sift("list s") == before
+  })
+}
+
+test "a segment that was built by other rules isn't merged" with scenarios {
+  with_store(() => {
+    swap_first_segment("", guidance)
+    expect run_command("compact s") == CommandResult {
+      exit_code: 4,
+      stderr: "sift: segment 1 differs from a fresh index of its documents\n",
+    }
+  })
+}
+
 // An earlier build saved this store in the middle of a reindex, and gave these answers. It has
 // every kind of rule, superseded copies, and a segment of several blocks. Never save it again to
 // make the test pass, since people have stores like it. For a new format, add another beside it.

@@ -5,6 +5,7 @@ import ./document { DocumentId }
 import ./repack { Repacker }
 import ./segment { SegmentNumber }
 import ./store { Store }
+import ./verification
 
 // Does the next piece of the backlog, and returns what that was.
 pub fn take_step(edit store: Store, batch_size: BatchSize) -> Step? {
@@ -38,11 +39,14 @@ fn repack_segments(edit store: Store, numbers: [SegmentNumber]) {
   current = store.catalog.current_slots()
   var repacker = Repacker()
   for number in numbers {
-    repacker.add(store.open_segment(number).read_all(), current[number])
+    repacker.add(store.read_segment(number, current[number]), current[number])
   }
 
   version = store.catalog.version
-  packed = repacker.finish(store.rules(version), version)
-    else panic("the latest rules change a document that their review found unaffected")
+  packed = repacker.finish(store.rules(version), version) else {
+    verification.verify(store)  // If a segment's file is at fault, this names it.
+    panic("the latest rules change a document that their review found unaffected")
+  }
+
   store.seal(packed)
 }

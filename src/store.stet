@@ -16,7 +16,7 @@ import ./contents { Contents, is_entry_of, review_updates_entry }
 import ./document { Document, DocumentId }
 import ./review { Review }
 import ./rules { InvalidRule, Rules, Version }
-import ./segment { Segment, SegmentNumber }
+import ./segment { Segment, SegmentNumber, Slot }
 import ./segment_file { SegmentFile }
 
 pub table FolderProblem | message: Str {
@@ -138,6 +138,20 @@ pub fn Store.rules(self, version: Version) -> Rules {
 
 pub fn Store.open_segment(self, number: SegmentNumber) -> SegmentFile {
   segment_file.open(@segment_path(number), number)
+}
+
+// Reads a whole segment, whose current copies are in `slots`. Its checksums can be right though it
+// came from another store, and repacking it would then bring in documents that aren't current.
+pub fn Store.read_segment(self, number: SegmentNumber, slots: Set<Slot>) -> Segment {
+  sealed = @open_segment(number).read_all()
+  has_its_copies = slots.all(slot => {
+    sealed.documents.get(slot) is some(document)
+      and @catalog.homes.get(document.id) is some(home)
+      and (home.segment, home.slot) == (number, slot)
+  })
+
+  if not has_its_copies { fail Damaged { file: @segment_path(number).display() } }
+  sealed
 }
 
 // Returns the current copy of each of these documents.
