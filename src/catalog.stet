@@ -45,10 +45,33 @@ pub fn Catalog.new() -> Catalog {
   Catalog { version: 1, segments: Map(), homes: Map(), next_segment: 1 }
 }
 
+// Whether this is where the document's current copy is.
+pub fn Catalog.is_at(self, id: DocumentId, number: SegmentNumber, slot: Slot) -> Bool {
+  @homes.get(id) is some(home) and home.segment == number and home.slot == slot
+}
+
 // Returns the slots of each segment that hold a current copy.
 pub fn Catalog.current_slots(self) -> Map<SegmentNumber, Set<Slot>> {
+  claim every number: SegmentNumber { result.has(number) == @segments.has(number) }
+  claim every number, slots in result {
+    every slot: Slot {
+      slots.has(slot) == any _, home in @homes { home.segment == number and home.slot == slot }
+    }
+  }
+
   var slots = Map.of(@segments.keys(), number => (number, Set<Slot>()))
-  for _, home in @homes { slots[home.segment].add(home.slot) }
+  for _, current in @homes {
+    invariant every number, found in slots {
+      every slot: Slot {
+        found.has(slot) == any id, home in @homes {
+          not _rest.has(id) and home.segment == number and home.slot == slot
+        }
+      }
+    }
+
+    slots[current.segment].add(current.slot)
+  }
+
   slots
 }
 

@@ -6,6 +6,10 @@ import ./segment { SegmentNumber }
 // Returns the smallest segments that fit into one, or else one that holds superseded copies. Stale
 // segments are left to the reindex.
 pub fn next_merge(catalog: Catalog, capacity: Size) -> List<SegmentNumber>? {
+  claim if result is some(numbers) {
+    every number in numbers { catalog.segments.get(number)?.version == catalog.version }
+  }
+
   slots = catalog.current_slots()
   candidates = catalog.segments.keys()
     .filter(number => catalog.segments[number].version == catalog.version)

@@ -23,6 +23,7 @@ spec fn lists_so_far(words: Words, language: Language, spelling: Str, slot: Slot
 
 // As for a Segment.
 pub spec fn Repacker.is_index_by(self, rules: Rules) -> Bool {
+  opaque
   (every language: Language, spelling: Text, slot: Slot {
     lists_so_far(@words, language, spelling, slot)
       == (slot < @documents.size and model.has_word(@documents[slot], language, spelling))

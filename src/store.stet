@@ -143,11 +143,19 @@ pub fn Store.open_segment(self, number: SegmentNumber) -> SegmentFile {
 // Reads a whole segment, whose current copies are in `slots`. Its checksums can be right though it
 // came from another store, and repacking it would then bring in documents that aren't current.
 pub fn Store.read_segment(self, number: SegmentNumber, slots: Set<Slot>) -> Segment {
+  claim if succeeds {
+    every slot in slots {
+      result.documents.get(slot) is some(document) and @catalog.is_at(document.id, number, slot)
+    }
+  }
+
+  claim every contents: Contents {
+    if succeeds and files_hold(contents) { contents.segments.get(number) == result }
+  }
+
   sealed = @open_segment(number).read_all()
   has_its_copies = slots.all(slot => {
-    sealed.documents.get(slot) is some(document)
-      and @catalog.homes.get(document.id) is some(home)
-      and (home.segment, home.slot) == (number, slot)
+    sealed.documents.get(slot) is some(document) and @catalog.is_at(document.id, number, slot)
   })
 
   if not has_its_copies { fail Damaged { file: @segment_path(number).display() } }
@@ -159,7 +167,9 @@ pub fn Store.documents(self, ids: [DocumentId]) -> Map<DocumentId, Document> {
   require ids.all(id => @catalog.homes.has(id))
 
   claim if succeeds {
-    every id: DocumentId { result.has(id) == ids.has(id) }
+    every id: DocumentId {
+      result.get(id)?.id == if ids.has(id) { id } else { none }
+    }
   }
 
   claim every contents: Contents {
@@ -173,6 +183,7 @@ pub fn Store.documents(self, ids: [DocumentId]) -> Map<DocumentId, Document> {
   }
 
   for number, group in groups {
+    invariant every id, document in found { document.id == id }
     invariant every id: DocumentId {
       found.has(id) == (ids.has(id) and not _rest.has(@catalog.homes[id].segment))
     }
@@ -196,7 +207,9 @@ fn Store.read_documents(
   proved require every id in ids { @catalog.homes.get(id)?.segment == number }
 
   claim if succeeds {
-    every id: DocumentId { found.has(id) == ((old found).has(id) or ids.has(id)) }
+    every id: DocumentId {
+      found.get(id)?.id == if ids.has(id) { id } else { (old found).get(id)?.id }
+    }
   }
 
   claim every contents: Contents {
@@ -207,6 +220,10 @@ fn Store.read_documents(
 
   slots = ids.map(id => @catalog.homes[id].slot)
   for at, document in take @open_segment(number).documents(slots) {
+    invariant every id: DocumentId {
+      found.get(id)?.id == if ids[..at].has(id) { id } else { (old found).get(id)?.id }
+    }
+
     if document.id != ids[at] { fail Damaged { file: @segment_path(number).display() } }
     found[ids[at]] = document
   }
@@ -287,6 +304,14 @@ pub fn Store.publish(edit self, draft: Rules) {
 pub fn Store.seal(edit self, built: Segment) {
   claim before Catalog.admit(_, _) { io.save returned _ }
   claim every id, _ in old @catalog.homes { @catalog.homes.has(id) }
+  claim @catalog.version == old @catalog.version
+  claim every id: DocumentId {
+    if succeeds and built.documents.any(document => document.id == id) {
+      @catalog.homes.get(id)?.segment == old @catalog.next_segment
+    } else {
+      @catalog.homes.get(id) == (old @catalog.homes).get(id)
+    }
+  }
 
   // Nor is any earlier segment.
   claim before Store.save_segment(_, number, _) { number == old @catalog.next_segment }
