@@ -45,6 +45,11 @@ pub fn Catalog.new() -> Catalog {
   Catalog { version: 1, segments: Map(), homes: Map(), next_segment: 1 }
 }
 
+// The version of the rules by which the document is searched.
+pub spec fn Catalog.version_of(self, id: DocumentId) -> Version? {
+  @segments.get((try @homes.get(id)).segment)?.version
+}
+
 // Whether this is where the document's current copy is.
 pub fn Catalog.is_at(self, id: DocumentId, number: SegmentNumber, slot: Slot) -> Bool {
   @homes.get(id) is some(home) and home.segment == number and home.slot == slot

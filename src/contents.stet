@@ -16,6 +16,10 @@ pub spec fn Contents.document(self, catalog: Catalog, id: DocumentId) -> Documen
   (try @segments.get(home.segment)).documents.get(home.slot)
 }
 
+pub spec fn Contents.rules_for(self, catalog: Catalog, id: DocumentId) -> Rules? {
+  @rules.get(try catalog.version_of(id))
+}
+
 pub spec fn Contents.are_current(
   self,
   documents: Map<DocumentId, Document>,

@@ -52,6 +52,29 @@ pub spec fn frequency(document: Document, rules: Rules, counted: Counted) -> Int
   counted.in_words(document.language, words_of(document), rules)
 }
 
+pub spec fn least(counts: [Int]) -> Int? {
+  claim (result is none) == counts.is_empty()
+  claim if result is some(n) {
+    counts.has(n) and every count in counts { n <= count }
+  }
+
+  last = try counts.last()
+  min(least(counts[..counts.size - 1]) else last, last)
+}
+
+// How often a document has each of a query's words: as often as the rarest of that word's terms.
+// It's none for a word that the rules ignore.
+pub spec fn word_counts(document: Document, rules: Rules, words: [Text]) -> [Int?] {
+  opaque
+  language = document.language
+  words.map(
+    word => least(
+      word_terms(rules, language, word)
+        .map(term => frequency(document, rules, :one_term(language, term)))
+    )
+  )
+}
+
 // A rule change affects a document unless this holds.
 pub spec fn reads_same(document: Document, before: Rules, after: Rules) -> Bool {
   every word in words_of(document) {

@@ -21,7 +21,7 @@ pub data Hit { id: DocumentId, version: Version, score: F64 }
 const saturation = 1.2
 const length_weight = 0.75
 
-spec fn has_needed_words(found: Match, need: Need) -> Bool {
+pub spec fn has_needed_words(found: [Int?], need: Need) -> Bool {
   has_one = any count in found { count is some(n) and n > 0 }
   match need {
     :any_word => has_one
@@ -35,7 +35,7 @@ fn meets(found: Match, need: Need) -> Bool {
   found.any(count => count is some(n) and n > 0) and (need is :any_word or not found.has(0))
 }
 
-spec fn is_result(home: Home, matches: Matches, need: Need) -> Bool {
+pub spec fn is_result(home: Home, matches: Matches, need: Need) -> Bool {
   matches.get((home.segment, home.slot)) is some(found) and has_needed_words(found, need)
 }
 
@@ -61,6 +61,9 @@ pub fn rank(catalog: Catalog, matches: Matches, need: Need) -> List<Hit> {
       any hit in result { hit.id == id }
     }
   }
+
+  claim result.size
+    == catalog.homes.entry_list().count(entry => is_result(entry.value, matches, need))
 
   statistics = statistics_by_language(catalog, matches)
   var hits = List<Hit>()

@@ -66,6 +66,11 @@ pub spec fn reads_back(contents: Contents) -> Bool {
         and found.size == slots.size
         and every at, slot in slots { sealed.documents.get(slot) == found[at] }
     })
+    and (every SegmentFile.occurrences(file, language, term) returned slots {
+      contents.segments.get(file.number()) is some(sealed) and every slot: Slot {
+        slots.count_of(slot) == segment.tally(sealed.postings, :one_term(language, term), slot)
+      }
+    })
 }
 
 pub fn open(path: Path, number: SegmentNumber) -> SegmentFile {
@@ -95,9 +100,9 @@ pub fn SegmentFile.vocabulary(self) -> List<Word> {
 }
 
 // Returns a slot for each occurrence of the term, in ascending order.
-pub fn SegmentFile.occurrences(self, language: Str, term: Str) -> List<Slot> {
+pub fn SegmentFile.occurrences(self, language: Language, term: Str) -> List<Slot> {
   after = @directory.terms.partition_point(
-    terms => (terms.language[..], terms.first_term[..]) <= (language, term)
+    terms => (terms.language[..], terms.first_term[..]) <= (language[..], term)
   )
   if after == 0 { return [] }
 
