@@ -15,7 +15,10 @@ pub type Matches = Map<(SegmentNumber, Slot), Match>
 
 pub type Need = every_word | any_word
 
-pub data Hit { id: DocumentId, version: Version, score: F64 }
+// A document that has a word has a length, so there's no 0 / 0. A NaN would leave the order open.
+pub type Score = F64 where not it.is_nan()
+
+pub data Hit { id: DocumentId, version: Version, score: Score }
 
 // BM25's usual k1 and b.
 const saturation = 1.2
@@ -45,6 +48,53 @@ spec fn is_right(hit: Hit, catalog: Catalog, matches: Matches, need: Need) -> Bo
     and catalog.segments.get(home.segment)?.version == hit.version
 }
 
+// All that a document's score takes from the store, which leaves out where it's kept.
+pub data Evidence { language: Language, length: Size, found: Match? }
+
+pub spec fn evidence_for(home: Home, matches: Matches) -> Evidence {
+  Evidence {
+    language: home.language,
+    length: home.length,
+    found: matches.get((home.segment, home.slot)),
+  }
+}
+
+spec fn all_evidence(catalog: Catalog, matches: Matches) -> [Evidence] {
+  catalog.homes.entry_list().map(entry => evidence_for(entry.value, matches))
+}
+
+spec fn has_its_score(hit: Hit, catalog: Catalog, matches: Matches) -> Bool {
+  catalog.homes.get(hit.id) is some(home)
+    and matches.get((home.segment, home.slot)) is some(found)
+    and any statistics: Statistics {
+      statistics.are_of(all_evidence(catalog, matches), home.language)
+        and known_score(statistics, found, home.length) is some(score)
+        and identical(score, hit.score)
+    }
+}
+
+fn known_score(statistics: Statistics, found: Match, length: Size) -> F64? {
+  statistics.score(found, length)
+}
+
+spec fn outranks(a: (DocumentId, Score), b: (DocumentId, Score)) -> Bool {
+  a.1 > b.1 or (a.1 == b.1 and a.0 < b.0)
+}
+
+// Each result is a document whose current copy matched, with that copy's rule version and its
+// score. None of those is left out, and they're in order.
+pub spec fn is_ranking(hits: [Hit], catalog: Catalog, matches: Matches, need: Need) -> Bool {
+  (every hit in hits {
+    is_right(hit, catalog, matches, need) and has_its_score(hit, catalog, matches)
+  })
+    and (every id, home in catalog.homes {
+      if is_result(home, matches, need) {
+        any hit in hits { hit.id == id }
+      }
+    })
+    and hits.strictly_sorted((a, b) => outranks((a.id, a.score), (b.id, b.score)))
+}
+
 // Returns the results, best first, and in the order of their ids if they tie.
 pub fn rank(catalog: Catalog, matches: Matches, need: Need) -> List<Hit> {
   // No document is listed twice, however many copies of it matched.
@@ -52,16 +102,7 @@ pub fn rank(catalog: Catalog, matches: Matches, need: Need) -> List<Hit> {
     every i in 0..j { result[i].id != result[j].id }
   }
 
-  // Each result is a document whose current copy matched, and names that copy's rule version.
-  claim every hit in result { is_right(hit, catalog, matches, need) }
-
-  // None of those is left out.
-  claim every id, home in catalog.homes {
-    if is_result(home, matches, need) {
-      any hit in result { hit.id == id }
-    }
-  }
-
+  claim is_ranking(result, catalog, matches, need)
   claim result.size
     == catalog.homes.entry_list().count(entry => is_result(entry.value, matches, need))
 
@@ -69,13 +110,20 @@ pub fn rank(catalog: Catalog, matches: Matches, need: Need) -> List<Hit> {
   var hits = List<Hit>()
   for id, home in catalog.homes {
     invariant every hit in hits {
-      is_right(hit, catalog, matches, need) and not _rest.has(hit.id)
+      is_right(hit, catalog, matches, need)
+        and has_its_score(hit, catalog, matches)
+        and not _rest.has(hit.id)
     }
+
+    invariant hits.size == catalog.homes.entry_list()[..catalog.homes.size - _rest.size()]
+      .count(entry => is_result(entry.value, matches, need))
 
     found = matches.get((home.segment, home.slot)) else continue
     if not meets(found, need) { continue }
 
     score = statistics[home.language].score(found, home.length)
+    prove known_score(statistics[home.language], found, home.length) is some(known)
+      and identical(known, score)
     hits.push(Hit { id, version: catalog.segments[home.segment].version, score })
   }
 
@@ -86,21 +134,60 @@ pub fn rank(catalog: Catalog, matches: Matches, need: Need) -> List<Hit> {
 // Counts over the current documents of one language.
 type Statistics { documents: Int = 0, total_length: Int = 0, documents_with_word: List<Int> = [] }
 
+spec fn Evidence.has_word(self, at: Size) -> Bool {
+  @found is some(found) and at < found.size and found[at] is some(n) and n > 0
+}
+
+spec fn Statistics.are_of(self, all: [Evidence], language: Language) -> Bool {
+  opaque
+  @documents == all.count(one => one.language == language)
+    and @total_length == all.sum(one => if one.language == language { one.length } else { 0 })
+    and every at: Size {
+      (@documents_with_word.get(at) else 0)
+          == all.count(one => one.language == language and one.has_word(at))
+        and (at < @documents_with_word.size) == all.any(
+          one => one.language == language and one.found is some(found) and at < found.size
+        )
+    }
+}
+
 fn statistics_by_language(catalog: Catalog, matches: Matches) -> Map<Language, Statistics> {
+  claim every language, statistics in result {
+    statistics.are_of(all_evidence(catalog, matches), language)
+  }
+
   var by_language = Map<Language, Statistics>()
   for _, home in catalog.homes {
-    edit statistics = by_language.get_or_insert(home.language, Statistics {})
-    statistics.documents += 1
-    statistics.total_length += home.length
-
-    found = matches.get((home.segment, home.slot)) else continue
-    statistics.documents_with_word.grow_to(found.size, 0)
-    for word_at, count in found {
-      if count is some(n) and n > 0 { statistics.documents_with_word[word_at] += 1 }
+    invariant every language: Language {
+      (by_language.get(language) else Statistics {}).are_of(
+        all_evidence(catalog, matches)[..catalog.homes.size - _rest.size()],
+        language,
+      )
     }
+
+    by_language.get_or_insert(home.language, Statistics {}).add(home, matches)
   }
 
   by_language
+}
+
+fn Statistics.add(edit self, home: Home, matches: Matches) {
+  spec evidence = evidence_for(home, matches)
+  claim @documents == old @documents + 1 and @total_length == old @total_length + home.length
+  claim @documents_with_word.size == max(old @documents_with_word.size, evidence.found?.size else 0)
+  claim every at: Size {
+    (@documents_with_word.get(at) else 0)
+      == ((old @documents_with_word).get(at) else 0) + Int(evidence.has_word(at))
+  }
+
+  @documents += 1
+  @total_length += home.length
+
+  found = matches.get((home.segment, home.slot)) else return
+  @documents_with_word.grow_to(found.size, 0)
+  for word_at, count in found {
+    if count is some(n) and n > 0 { @documents_with_word[word_at] += 1 }
+  }
 }
 
 fn Statistics.score(self, found: Match, length: Size) -> F64 {
@@ -115,4 +202,109 @@ fn Statistics.score(self, found: Match, length: Size) -> F64 {
   }
 
   score
+}
+
+pub spec fn have_same_evidence(
+  a: Catalog,
+  a_matches: Matches,
+  b: Catalog,
+  b_matches: Matches,
+) -> Bool {
+  every id: DocumentId {
+    a.homes.has(id) == b.homes.has(id)
+      and if a.homes.has(id) {
+        evidence_for(a.homes[id], a_matches) == evidence_for(b.homes[id], b_matches)
+      }
+  }
+}
+
+pub spec fn scores_of(hits: [Hit]) -> [(DocumentId, Score)] { hits.map(hit => (hit.id, hit.score)) }
+
+// A ranking doesn't depend on where the documents are kept, or on the order in which they came.
+pub proof fn layout_is_ignored(
+  a_hits: [Hit],
+  a: Catalog,
+  a_matches: Matches,
+  b_hits: [Hit],
+  b: Catalog,
+  b_matches: Matches,
+  need: Need,
+) {
+  require have_same_evidence(a, a_matches, b, b_matches)
+  require is_ranking(a_hits, a, a_matches, need), is_ranking(b_hits, b, b_matches, need)
+
+  claim identical(scores_of(a_hits), scores_of(b_hits))
+
+  evidence_is_reordered(a, a_matches, b, b_matches)
+  prove every first: Statistics, second: Statistics, language: Language {
+    if first.are_of(all_evidence(a, a_matches), language)
+        and second.are_of(all_evidence(b, b_matches), language) {
+      identical(first, second)
+    }
+  } by {
+    statistics_ignore_order(
+      first,
+      all_evidence(a, a_matches),
+      second,
+      all_evidence(b, b_matches),
+      language,
+    )
+  }
+
+  prove every first in a_hits {
+    every second in b_hits {
+      if first.id == second.id { identical(first.score, second.score) }
+    }
+  }
+
+  prove every first in a_hits {
+    any second in b_hits { first.id == second.id }
+  }
+
+  prove every second in b_hits {
+    any first in a_hits { first.id == second.id }
+  }
+
+  same_members_sorted(
+    scores_of(a_hits),
+    scores_of(b_hits),
+    (first, second) => outranks(first, second),
+  )
+}
+
+proof fn evidence_is_reordered(a: Catalog, a_matches: Matches, b: Catalog, b_matches: Matches) {
+  require have_same_evidence(a, a_matches, b, b_matches)
+
+  claim is_permutation(all_evidence(a, a_matches), all_evidence(b, b_matches))
+
+  a_ids = a.homes.entry_list().map(entry => entry.key)
+  b_ids = b.homes.entry_list().map(entry => entry.key)
+  prove every id: DocumentId { a_ids.count_of(id) == Int(a.homes.has(id)) }
+  prove every id: DocumentId { b_ids.count_of(id) == Int(b.homes.has(id)) }
+  prove is_permutation(a_ids, b_ids)
+  prove all_evidence(a, a_matches) == a_ids.map(id => evidence_for(a.homes[id], a_matches))
+  prove all_evidence(b, b_matches) == b_ids.map(id => evidence_for(a.homes[id], a_matches))
+  permutation_map(a_ids, b_ids, id => evidence_for(a.homes[id], a_matches))
+}
+
+proof fn statistics_ignore_order(
+  first: Statistics,
+  a: [Evidence],
+  second: Statistics,
+  b: [Evidence],
+  language: Language,
+) {
+  require is_permutation(a, b), first.are_of(a, language), second.are_of(b, language)
+
+  claim identical(first, second)
+
+  unfold first.are_of(a, language)
+  unfold second.are_of(b, language)
+  prove every at: Size {
+    (at < first.documents_with_word.size) == (at < second.documents_with_word.size)
+  }
+
+  prove every at: Size {
+    (first.documents_with_word.get(at) else 0) == (second.documents_with_word.get(at) else 0)
+  }
 }
