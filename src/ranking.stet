@@ -84,6 +84,7 @@ spec fn outranks(a: (DocumentId, Score), b: (DocumentId, Score)) -> Bool {
 // Each result is a document whose current copy matched, with that copy's rule version and its
 // score. None of those is left out, and they're in order.
 pub spec fn is_ranking(hits: [Hit], catalog: Catalog, matches: Matches, need: Need) -> Bool {
+  opaque
   (every hit in hits {
     is_right(hit, catalog, matches, need) and has_its_score(hit, catalog, matches)
   })

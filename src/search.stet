@@ -1,5 +1,7 @@
 // Finds and ranks documents. A query's words are read separately for each segment, by that
 // segment's rule version, and for each language in it.
+part freshness
+
 import ./analysis
 import ./catalog { Catalog }
 import ./contents { Contents }
@@ -39,6 +41,28 @@ spec fn is_wanted(
     and ranking.has_needed_words(word_counts(document, own, words), query.need)
 }
 
+pub spec fn is_answer(answer: Answer, contents: Contents, catalog: Catalog, query: Query) -> Bool {
+  known_words(query.text) == answer.words and any matches: Matches, hits: List<Hit> {
+    are_matches(matches, contents, catalog, answer.words, query.language)
+      and ranking.is_ranking(hits, catalog, matches, query.need)
+      and shows(answer, hits, contents, catalog, query.limit)
+  }
+}
+
+spec fn shows(
+  answer: Answer,
+  hits: [Hit],
+  contents: Contents,
+  catalog: Catalog,
+  limit: Size,
+) -> Bool {
+  answer.total == hits.size
+    and answer.best.size == min(hits.size, limit)
+    and every at, (hit, document) in answer.best {
+      identical(hit, hits[at]) and contents.document(catalog, hit.id) == document
+    }
+}
+
 pub fn run(store: Store, query: Query) -> Answer {
   // No document is listed twice, and as many are listed as the limit allows.
   claim if succeeds {
@@ -67,7 +91,13 @@ pub fn run(store: Store, query: Query) -> Answer {
     }
   }
 
-  words = Set.of(analysis.original_words(query.text)).map(word => "{word}")
+  claim every contents: Contents {
+    if succeeds and files_hold(contents) and contents.fits(store.catalog) {
+      is_answer(result, contents, store.catalog, query)
+    }
+  }
+
+  words = distinct_words(query.text)
   var readings: Readings = Map()
   matches = find_matches(store, words, query.language, edit readings)
   prove every contents: Contents {
@@ -85,6 +115,13 @@ pub fn run(store: Store, query: Query) -> Answer {
   best = shown.map(hit => (hit, documents[hit.id]))
   Answer { words, readings, best, total: hits.size }
 }
+
+fn distinct_words(text: Str) -> List<Text> {
+  Set.of(analysis.original_words(text)).map(word => "{word}")
+}
+
+// For claims, as in the model.
+fn known_words(text: Str) -> List<Text>? { distinct_words(text) }
 
 // A copy has a match only if it has one of the words.
 spec fn is_match(found: Match?, counts: [Int?]) -> Bool {
