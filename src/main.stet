@@ -4,6 +4,7 @@ import io
 import system
 import ./backlog { Backlog, BatchSize }
 import ./block { Damaged }
+import ./contents { Contents }
 import ./document { Document, DocumentId }
 import ./language { Language }
 import ./maintenance
@@ -12,8 +13,21 @@ import ./report
 import ./rules { InvalidRule, Rules, Version }
 import ./search
 import ./segment
-import ./store { FolderProblem }
+import ./store { FolderProblem, Store, files_hold }
 import ./verification { Inconsistent }
+
+// Whatever the command, the catalog that it saves is right about the files, if any that it loaded
+// was.
+claim before Store.save_catalog(saved) inside store.create, store.change {
+  every contents: Contents {
+    if files_hold(contents)
+        and (every store.load(_) returned loaded { contents.fits(loaded.catalog) }) {
+      contents.fits(saved.catalog)
+    }
+  }
+}
+
+claim never uses io.save except [Store.save_catalog, Store.save_rules, Store.save_segment]
 
 // A multilingual search store that stays searchable while its word rules change.
 type Command =
@@ -82,31 +96,49 @@ fn run(command: Command) -> Text {
   }
 }
 
-// Only one segment's documents are in memory at a time, but they're all added in one change.
 fn add(folder: Path, file: cli.FileOrDash) -> Text {
   var input = io.reader_or_stdin(file.path())
   store.change(folder, (edit opened) => {
-    version = opened.catalog.version
-    latest = opened.rules(version)
-    var batch = List<Document>(), line_number = 0, count = 0
-    while input.read_line() is some(line) {
-      line_number += 1
-      if line.trim().is_empty() { continue }
+    count = add_lines(edit opened, edit input, file)
+    "indexed {count.with_noun("document")} with rules v{opened.catalog.version}\n"
+  })
+}
 
-      parsed = Document.from_json(line) catch e {
-        fail Refusal { message: "{file.text()}:{line_number}: {e.reason}" }
-      }
+// Only one segment's documents are in memory at a time. Returns how many there were in all.
+fn add_lines(edit opened: Store, edit input: io.Reader, file: cli.FileOrDash) -> Int {
+  claim every contents: Contents {
+    if succeeds and files_hold(contents) and contents.fits(old opened.catalog) {
+      contents.fits(opened.catalog)
+    }
+  }
 
-      batch.push(parsed)
-      count += 1
-      if batch.size == segment.capacity {
-        opened.seal(segment.build(replace(edit batch, []), latest, version))
+  version = opened.catalog.version
+  latest = opened.rules(version)
+  var batch = List<Document>(), line_number = 0, count = 0
+  while input.read_line() is some(line) {
+    invariant opened.catalog.version == version
+    invariant every contents: Contents {
+      if files_hold(contents) and contents.fits(old opened.catalog) {
+        contents.fits(opened.catalog) and contents.has_rules(version, latest)
       }
     }
 
-    if not batch.is_empty() { opened.seal(segment.build(batch, latest, version)) }
-    "indexed {count.with_noun("document")} with rules v{version}\n"
-  })
+    line_number += 1
+    if line.trim().is_empty() { continue }
+
+    parsed = Document.from_json(line) catch e {
+      fail Refusal { message: "{file.text()}:{line_number}: {e.reason}" }
+    }
+
+    batch.push(parsed)
+    count += 1
+    if batch.size == segment.capacity {
+      opened.seal(segment.build(replace(edit batch, []), latest, version))
+    }
+  }
+
+  if not batch.is_empty() { opened.seal(segment.build(batch, latest, version)) }
+  count
 }
 
 fn remove(folder: Path, ids: Set<DocumentId>) -> Text {
