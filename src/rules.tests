@@ -61,6 +61,11 @@ test "a mistake is reported with its line" {
 
 expect parse("ignore the") fails InvalidRule { line_number: 1, mistake: :no_heading }
 
+expect parse("[en]\nsplit ab = a b\nsplit ab = b a") fails InvalidRule {
+  line_number: 3,
+  mistake: :contradiction,
+}
+
 test "no line makes the parser panic" (words: List<Text>, sample: Text) {
   keyword = each("replace", "join", "word", "split", "ending", "min-stem", "[")
   rules = parse("[en]\n{keyword} {words.join(" ")}") catch InvalidRule { .. } { return }

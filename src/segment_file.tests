@@ -1,5 +1,5 @@
 import system { FakeDisk }
-import ./samples { SampleDocument, SampleRule, documents_of, english, rules_of }
+import ./samples { SampleDocument, SampleLanguage, SampleRule, documents_of, english, rules_of }
 
 with Fs, Disk, FileInfo, FileControl = FakeDisk.new()
 
@@ -11,6 +11,29 @@ fn saved(built: Segment) -> SegmentFile {
 test "a segment reads back" (given: List<SampleDocument>, lines: List<SampleRule>) {
   built = segment.build(documents_of(given), rules_of(lines), 3)
   expect saved(built).read_all() == built
+}
+
+// This is what proofs assume in `reads_back`. The filler moves the edges of the blocks about.
+test "each part of a segment reads back alone" (
+  given: List<SampleDocument>,
+  lines: List<SampleRule>,
+  shift: u8,
+) {
+  filler = List.filled_by(terms_per_block - shift % 16, at => english("f{at}", "{at}"))
+  built = segment.build(filler + documents_of(given), rules_of(lines), 1)
+  file = saved(built)
+  expect file.vocabulary() == built.vocabulary
+
+  slots = List.filled_by(built.documents.size, slot => Slot(slot))
+  expect file.documents(slots.reversed()) == built.documents.reversed()
+
+  by_term = Map.of(built.postings, list => ((list.language, list.term), list.occurrences))
+  for language in SampleLanguage.all {
+    for list in built.postings {
+      expect file.occurrences(language.tag, list.term)
+        == (by_term.get((language.tag, list.term)) else [])
+    }
+  }
 }
 
 test "every term and document is found, whichever block it's in" {

@@ -1,11 +1,26 @@
 import system { FakeDisk }
 import tasks
-import ./samples { english, rules_of }
+import ./samples { SampleRule, english, rules_of }
 
 with Fs, Disk, FileInfo, FileControl = FakeDisk.new()
 
 fn put(text: Str) {
   change("s", (edit opened) => opened.seal(segment.build([english("a", text)], rules_of([]), 1)))
+}
+
+test "every version of the rules reads back" (
+  first: List<SampleRule>,
+  later: List<List<SampleRule>>,
+) {
+  create("s", rules_of(first))
+  for lines in later {
+    change("s", (edit opened) => opened.publish(rules_of(lines)))
+  }
+
+  view(
+    "s",
+    opened => for at, lines in [first] + later { expect opened.rules(at + 1) == rules_of(lines) },
+  )
 }
 
 test "a reader keeps its files while a writer goes ahead" {
