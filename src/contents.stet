@@ -80,5 +80,7 @@ pub proof fn review_updates_entry(sealed: Segment, own: Rules, draft: Rules, fou
   }
 
   review.vocabulary_is_enough(sealed, own, draft)
+
+  // This is why it may be read by the new rules with no rebuilding.
   if found.changes.is_empty() { review.unchanged_is_current(sealed, own, draft) }
 }

@@ -73,14 +73,6 @@ proof fn matches_agree(
 
   claim ranking.have_same_evidence(a.catalog, a_matches, b.catalog, b_matches)
 
-  prove every id: DocumentId {
-    a.catalog.homes.has(id) == (a.contents.document(a.catalog, id) is not none)
-  }
-
-  prove every id: DocumentId {
-    b.catalog.homes.has(id) == (b.contents.document(b.catalog, id) is not none)
-  }
-
   prove every id, home in a.catalog.homes {
     a.contents.document(a.catalog, id) is some(document)
       and home.length == model.frequency(document, latest, :all_terms)
@@ -88,6 +80,7 @@ proof fn matches_agree(
     length_is_counted(a, latest, id)
   }
 
+  // The other store's lengths come from the same count.
   prove every id, home in b.catalog.homes {
     b.contents.document(b.catalog, id) is some(document)
       and home.length == model.frequency(document, latest, :all_terms)
@@ -104,5 +97,4 @@ proof fn length_is_counted(kept: Snapshot, latest: Rules, id: DocumentId) {
     and home.length == model.frequency(document, latest, :all_terms)
 
   prove kept.contents.segments[home.segment].is_index_by(latest)
-  unfold kept.contents.segments[home.segment].is_index_by(latest)
 }

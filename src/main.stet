@@ -116,13 +116,6 @@ fn add_lines(edit opened: Store, edit input: io.Reader, file: cli.FileOrDash) ->
   latest = opened.rules(version)
   var batch = List<Document>(), line_number = 0, count = 0
   while input.read_line() is some(line) {
-    invariant opened.catalog.version == version
-    invariant every contents: Contents {
-      if files_hold(contents) and contents.fits(old opened.catalog) {
-        contents.fits(opened.catalog) and contents.has_rules(version, latest)
-      }
-    }
-
     line_number += 1
     if line.trim().is_empty() { continue }
 

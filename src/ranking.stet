@@ -258,14 +258,6 @@ pub proof fn layout_is_ignored(
     }
   }
 
-  prove every first in a_hits {
-    any second in b_hits { first.id == second.id }
-  }
-
-  prove every second in b_hits {
-    any first in a_hits { first.id == second.id }
-  }
-
   same_members_sorted(
     scores_of(a_hits),
     scores_of(b_hits),
@@ -280,12 +272,13 @@ proof fn evidence_is_reordered(a: Catalog, a_matches: Matches, b: Catalog, b_mat
 
   a_ids = a.homes.entry_list().map(entry => entry.key)
   b_ids = b.homes.entry_list().map(entry => entry.key)
+
+  // Both lists have each id once.
   prove every id: DocumentId { a_ids.count_of(id) == Int(a.homes.has(id)) }
   prove every id: DocumentId { b_ids.count_of(id) == Int(b.homes.has(id)) }
   prove is_permutation(a_ids, b_ids)
   prove all_evidence(a, a_matches) == a_ids.map(id => evidence_for(a.homes[id], a_matches))
   prove all_evidence(b, b_matches) == b_ids.map(id => evidence_for(a.homes[id], a_matches))
-  permutation_map(a_ids, b_ids, id => evidence_for(a.homes[id], a_matches))
 }
 
 proof fn statistics_ignore_order(
@@ -299,13 +292,7 @@ proof fn statistics_ignore_order(
 
   claim identical(first, second)
 
-  unfold first.are_of(a, language)
-  unfold second.are_of(b, language)
   prove every at: Size {
     (at < first.documents_with_word.size) == (at < second.documents_with_word.size)
-  }
-
-  prove every at: Size {
-    (first.documents_with_word.get(at) else 0) == (second.documents_with_word.get(at) else 0)
   }
 }

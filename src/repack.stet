@@ -1,7 +1,7 @@
 // Copies documents to a new segment with the terms that they already have. No text is read again.
 import ./document { Document }
 import ./language { Language }
-import ./model { Counted, reads_same, word_terms }
+import ./model { Counted, reads_same }
 import ./review
 import ./rules { Rules, Version }
 import ./segment {
@@ -55,7 +55,6 @@ pub fn Repacker.add(edit self, source: Segment, kept: Set<Slot>) {
     }
   }
 
-  spec earlier = self
   new_slots = copy_documents(source.documents, kept, edit @documents)
   copy_words(source.vocabulary, new_slots, edit @words)
   copy_postings(source.postings, new_slots, edit @occurrences)

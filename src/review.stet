@@ -72,10 +72,8 @@ pub proof fn unchanged_is_current(sealed: Segment, before: Rules, after: Rules) 
   claim sealed.is_index_by(after)
 
   vocabulary_is_enough(sealed, before, after)
-  prove every slot, document in sealed.documents {
-    not changes_slot(sealed.vocabulary, after, slot) and reads_same(document, before, after)
-  }
 
+  // The postings stay right, since words that read the same give the same terms.
   prove every document in sealed.documents {
     every counted: model.Counted {
       model.frequency(document, before, counted) == model.frequency(document, after, counted)

@@ -383,8 +383,6 @@ proof fn postings_give_counts(
     is_match(none, counts)
   }
 
-  unfold sealed.is_index_by(tables)
-  unfold word_counts(document, tables, words)
   prove every term: Text {
     tally(sealed.postings, :one_term(language, term), slot)
       == model.frequency(document, tables, :one_term(language, term))

@@ -146,7 +146,6 @@ fn Indexer.add_document(edit self, document: Document, new_slot: Slot, rules: Ru
 
   words = original_words(document)
   for done, word in words {
-    invariant has_terms_by(@vocabulary, rules)
     invariant every language: Language, spelling: Text, slot: Slot {
       lists(@vocabulary, language, spelling, slot)
         == (lists(old @vocabulary, language, spelling, slot)
@@ -186,7 +185,6 @@ fn Indexer.find_or_add(edit self, tag: Language, word: Str, rules: Rules) -> Siz
   if @seen.position((tag, word)) is some(at) { return at }
 
   terms = rules.terms(tag, word)
-  prove terms == word_terms(rules, tag, word) by { unfold word_terms(rules, tag, word) }
   @term_positions.push(positions_of(tag, terms, edit @occurrences))
   @vocabulary.push(Word { language: tag, spelling: word, terms, slots: [] })
   @seen.add((tag, word))

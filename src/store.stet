@@ -313,7 +313,7 @@ pub fn Store.seal(edit self, built: Segment) {
     }
   }
 
-  // Nor is any earlier segment.
+  // No earlier segment is overwritten.
   claim before Store.save_segment(_, number, _) { number == old @catalog.next_segment }
 
   // Its documents become the current ones, and no other changes.
