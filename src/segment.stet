@@ -50,6 +50,7 @@ pub spec fn has_terms_by(vocabulary: [Word], rules: Rules) -> Bool {
   }
 }
 
+// How often the postings say that the document in this slot has the counted terms.
 pub spec fn tally(postings: [Postings], counted: Counted, slot: Slot) -> Int {
   postings.sum(list => if counted.covers(list.language, list.term) {
     list.occurrences.count_of(slot)

@@ -1,0 +1,303 @@
+// Counts a query's words in the documents of one segment, from its postings.
+import ./contents { Contents }
+import ./language { Language }
+import ./model { word_counts, word_terms }
+import ./ranking { Match, Matches }
+import ./rules { Rules }
+import ./segment { Segment, SegmentNumber, Slot, tally }
+import ./segment_file { SegmentFile, reads_back }
+import ./store { Store }
+
+// The terms of each of a query's words, under one rule version and in one language.
+pub type Reading = List<List<Text>>
+
+// A copy has a match only if it has one of the words.
+pub spec fn is_match(found: Match?, counts: [Int?]) -> Bool {
+  if counts.any(count => count is some(n) and n > 0) {
+    found is some(given) and given == counts
+  } else {
+    found is none
+  }
+}
+
+pub fn read_words(words: [Text], tables: Rules, language: Language) -> Reading {
+  claim result.size == words.size
+    and every at, word in words { result[at] == word_terms(tables, language, word) }
+
+  words.map(word => tables.terms(language, word))
+}
+
+pub spec fn has_matches_of(
+  matches: Matches,
+  number: SegmentNumber,
+  sealed: Segment,
+  languages: Set<Language>,
+  tables: Rules,
+  words: [Text],
+) -> Bool {
+  every slot, document in sealed.documents {
+    found = matches.get((number, slot))
+    if languages.has(document.language) {
+      is_match(found, word_counts(document, tables, words))
+    } else {
+      found is none
+    }
+  }
+}
+
+// Adds a match for each copy in this segment and these languages that has one of the words.
+pub fn add_matches(
+  store: Store,
+  number: SegmentNumber,
+  languages: Set<Language>,
+  tables: Rules,
+  words: [Text],
+  edit matches: Matches,
+) {
+  proved require every key, _ in matches { key.0 != number }
+
+  claim every other: SegmentNumber, slot: Slot {
+    other == number or matches.get((other, slot)) == (old matches).get((other, slot))
+  }
+
+  claim every contents: Contents {
+    if succeeds
+        and reads_back(contents)
+        and contents.segments.get(number) is some(sealed)
+        and sealed.is_index_by(tables) {
+      has_matches_of(matches, number, sealed, languages, tables, words)
+    }
+  }
+
+  file = store.open_segment(number)
+  for language in languages {
+    invariant every contents: Contents {
+      if reads_back(contents)
+          and contents.segments.get(number) is some(sealed)
+          and sealed.is_index_by(tables) {
+        every slot, document in sealed.documents {
+          found = matches.get((number, slot))
+          if languages.has(document.language) and not _rest.has(document.language) {
+            is_match(found, word_counts(document, tables, words))
+          } else {
+            found is none
+          }
+        }
+      }
+    }
+
+    put_all(find(file, language, tables, words), number, edit matches)
+  }
+}
+
+fn put_all(by_slot: Map<Slot, Match>, number: SegmentNumber, edit matches: Matches) {
+  claim every other: SegmentNumber, slot: Slot {
+    matches.get((other, slot))
+      == if other == number and by_slot.has(slot) {
+        by_slot.get(slot)
+      } else {
+        (old matches).get((other, slot))
+      }
+  }
+
+  for at, found in by_slot {
+    invariant every other: SegmentNumber, slot: Slot {
+      matches.get((other, slot))
+        == if other == number and by_slot.has(slot) and not _rest.has(slot) {
+          by_slot.get(slot)
+        } else {
+          (old matches).get((other, slot))
+        }
+    }
+
+    matches[(number, at)] = found
+  }
+}
+
+spec fn rarest(sealed: Segment, language: Language, terms: [Text], slot: Slot) -> Int? {
+  model.least(terms.map(term => tally(sealed.postings, :one_term(language, term), slot)))
+}
+
+// Returns the documents that have any of the words, whether or not they're still current.
+fn find(file: SegmentFile, language: Language, tables: Rules, words: [Text]) -> Map<Slot, Match> {
+  claim every contents: Contents {
+    if succeeds
+        and reads_back(contents)
+        and contents.segments.get(file.number()) is some(sealed)
+        and sealed.is_index_by(tables) {
+      every slot, document in sealed.documents {
+        if document.language == language {
+          is_match(result.get(slot), word_counts(document, tables, words))
+        } else {
+          not result.has(slot)
+        }
+      }
+    }
+  }
+
+  reading = read_words(words, tables, language)
+  found = count_words(file, language, reading)
+  prove every sealed: Segment {
+    every slot, document in sealed.documents {
+      if sealed.is_index_by(tables)
+          and is_match(found.get(slot), counts_in(sealed, language, reading, slot)) {
+        if document.language == language {
+          is_match(found.get(slot), word_counts(document, tables, words))
+        } else {
+          not found.has(slot)
+        }
+      }
+    }
+  } by {
+    postings_give_counts(sealed, slot, tables, language, words, reading)
+  }
+
+  found
+}
+
+spec fn counts_in(sealed: Segment, language: Language, reading: Reading, slot: Slot) -> [Int?] {
+  reading.map(terms => rarest(sealed, language, terms, slot))
+}
+
+proof fn postings_give_counts(
+  sealed: Segment,
+  slot: Slot,
+  tables: Rules,
+  language: Language,
+  words: [Text],
+  reading: Reading,
+) {
+  require sealed.is_index_by(tables), slot < sealed.documents.size
+  require reading.size == words.size
+    and every at, word in words { reading[at] == word_terms(tables, language, word) }
+
+  spec document = sealed.documents[slot]
+  spec counts = counts_in(sealed, language, reading, slot)
+  claim if document.language == language {
+    counts == word_counts(document, tables, words)
+  } else {
+    is_match(none, counts)
+  }
+
+  prove every term: Text {
+    tally(sealed.postings, :one_term(language, term), slot)
+      == model.frequency(document, tables, :one_term(language, term))
+  }
+
+  prove every term: Text {
+    document.language == language
+      or model.frequency(document, tables, :one_term(language, term)) == 0
+  }
+}
+
+fn count_words(file: SegmentFile, language: Language, reading: Reading) -> Map<Slot, Match> {
+  claim every contents: Contents, slot: Slot {
+    if succeeds and reads_back(contents) and contents.segments.get(file.number()) is some(sealed) {
+      is_match(result.get(slot), counts_in(sealed, language, reading, slot))
+    }
+  }
+
+  no_match: Match = reading.map(terms => if terms.is_empty() { none } else { 0 })
+  var matches = Map<Slot, Match>()
+  for word_at, terms in reading {
+    invariant every _, found in matches { found.size == reading.size }
+    invariant every contents: Contents, slot: Slot {
+      if reads_back(contents) and contents.segments.get(file.number()) is some(sealed) {
+        matches.has(slot) == (any at in 0..word_at {
+          rarest(sealed, language, reading[at], slot) is some(n) and n > 0
+        })
+          and every at, count in matches.get(slot) else no_match {
+            count
+              == if at < word_at {
+                rarest(sealed, language, reading[at], slot)
+              } else {
+                no_match[at]
+              }
+          }
+      }
+    }
+
+    record(count_word(file, language, terms), word_at, no_match, edit matches)
+  }
+
+  matches
+}
+
+// Fills in one word's counts. A document that had no match yet starts from `no_match`.
+fn record(counts: Map<Slot, Int>, word_at: Size, no_match: Match, edit matches: Map<Slot, Match>) {
+  proved require word_at < no_match.size
+    and every _, found in matches { found.size == no_match.size }
+
+  claim every slot: Slot {
+    if counts.get(slot) is some(count) {
+      matches.get(slot) is some(found)
+        and found == ((old matches).get(slot) else no_match).with_item_at(word_at, count)
+    } else {
+      matches.get(slot) == (old matches).get(slot)
+    }
+  }
+
+  for slot, count in counts { matches.get_or_insert(slot, no_match)[word_at] = count }
+}
+
+// A count of 0 is left out.
+spec fn has_count(counts: Map<Slot, Int>, slot: Slot, count: Int) -> Bool {
+  if counts.get(slot) is some(found) { found == count and count > 0 } else { count == 0 }
+}
+
+// A word that's split into several terms occurs in a document as often as the rarest of them.
+fn count_word(file: SegmentFile, language: Language, terms: [Text]) -> Map<Slot, Int> {
+  claim every contents: Contents, slot: Slot {
+    if succeeds and reads_back(contents) and contents.segments.get(file.number()) is some(sealed) {
+      has_count(result, slot, rarest(sealed, language, terms, slot) else 0)
+    }
+  }
+
+  var counts = count_term(file, language, terms.first() else return Map())
+  for at in 1..terms.size {
+    invariant every contents: Contents, slot: Slot {
+      if reads_back(contents) and contents.segments.get(file.number()) is some(sealed) {
+        has_count(counts, slot, rarest(sealed, language, terms[..at], slot) else 0)
+      }
+    }
+
+    counts = in_both(counts, count_term(file, language, terms[at]))
+  }
+
+  counts
+}
+
+fn in_both(first: Map<Slot, Int>, second: Map<Slot, Int>) -> Map<Slot, Int> {
+  claim every slot: Slot {
+    if first.get(slot) is some(a) and second.get(slot) is some(b) {
+      result.get(slot) == min(a, b)
+    } else {
+      not result.has(slot)
+    }
+  }
+
+  var counts = Map<Slot, Int>()
+  for slot, count in second {
+    if first.get(slot) is some(so_far) { counts[slot] = min(so_far, count) }
+  }
+
+  counts
+}
+
+fn count_term(file: SegmentFile, language: Language, term: Str) -> Map<Slot, Int> {
+  claim every contents: Contents, slot: Slot {
+    if succeeds and reads_back(contents) and contents.segments.get(file.number()) is some(sealed) {
+      has_count(result, slot, tally(sealed.postings, :one_term(language, term), slot))
+    }
+  }
+
+  count_slots(file.occurrences(language, term))
+}
+
+fn count_slots(slots: [Slot]) -> Map<Slot, Int> {
+  claim every slot: Slot { has_count(result, slot, slots.count_of(slot)) }
+
+  var counts = Map<Slot, Int>()
+  for slot in slots { counts.increment(slot) }
+  counts
+}
