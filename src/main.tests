@@ -233,6 +233,24 @@ test "compacting changes no answer, and leaves stale segments alone" with scenar
   })
 }
 
+test "an input that overflows a segment is still one change" with scenarios {
+  full = List
+    .filled_by(4096, at => `{"id":"N","language":"en","text":"a"}`.replace("N", "{at}"))
+    .join("\n")
+  with_files(() => {
+    _ = sift("init s v1")
+    expect run_command("add s -", input: "{full}\n{food.replace("en", "?")}")
+      == refused(`-:4097: "?" isn't a language tag`)
+    expect sift("list s") == ""
+
+    // The last line wins, though the first is in another segment.
+    _ = sift("add s -", "{food.replace("No", "Two")}\n{full}\n{food}")
+    expect sift("compact s") == "the store has 2 segments\n"
+    expect sift("show s food") == "{food}\n"
+    expect sift("search s a --limit 0") == "0 of 4,096 results\n"
+  })
+}
+
 test "a request with a mistake in it changes nothing" with scenarios {
   with_store(() => {
     before = sift("list s")
