@@ -20,6 +20,7 @@
 5. The report says that nothing is left only when that's so, and the index then answers exactly as a
    fresh one would.
 6. A crash or a full disk never loses a change that was confirmed, and never leaves half of one.
+7. A store that an earlier build saved goes on answering as it did.
 
 ## Other rules
 - An id is unique across languages. Adding one again replaces the document, and within one input the
@@ -29,6 +30,7 @@
   is only folded and split.
 - Accents count, unless a table replaces them. Full-width forms and invisible characters don't.
 - A document has a query's word if it has all of that word's terms, anywhere. There are no phrases.
+  The word counts as often as the rarest of those terms, and once however often the query repeats it.
 - A word that a document's rules ignore isn't needed to find it. A query of only such words finds
   nothing.
 - Titles are searched like the text. Scores are BM25, over the current documents of the same
@@ -40,3 +42,5 @@
 - Writers take turns, and `add` keeps its turn until its input ends. A search doesn't wait for them.
 - A removed document's text stays on disk until its segment is vacated, by `reindex` or `compact`. If
   a reader is running then, the file stays until a later change.
+- `reindex` and `compact` stop, and report damage, at a segment file that lacks the documents that the
+  catalog says it has.

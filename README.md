@@ -66,25 +66,43 @@ with `#` is a comment. Each word is folded to lower case, and then goes through 
 
 ## What's proved, and what's tested
 
+The proofs compare the index with the documents' own texts, as src/model.stet reads them. They're
+about commands that succeed, and they suppose that a file reads back as it was saved (`files_hold` in
+src/store.stet).
+
 Proved:
-- Given the copies that matched a query, the ranking lists a document exactly when its current copy
-  has the needed words, never twice, and with the rule version of that copy's segment.
-- Examining a vocabulary finds no change exactly when the new rules give identical terms for all its
-  words, and marks exactly the documents that are listed under a changed word. Publishing declares a
-  segment current exactly when its examination found no change.
-- The plan reindexes only marked documents, repacks nothing until they're done, and ends exactly
-  when every segment is current. The backlog has exactly the marked documents and stale segments.
-- Reindexing and merging drop no document from the catalog. A change cleans up only after it has
-  saved the catalog, and the cleanup never picks a segment that holds a current document.
+- A segment's vocabulary has every original word, with its terms and exactly its documents, and its
+  postings count each document's terms exactly. That holds whether it was built or repacked.
+- Every command keeps the catalog right about the files: each segment is indexed by the rules that
+  read its queries, and its marked documents are exactly those that the latest rules read differently.
+- Publishing examines each segment's own vocabulary, and declares it current exactly when the new
+  rules give identical terms for all its words. It then has the terms that rebuilding would give.
+- At any point of a reindex, a search finds exactly the current documents whose text has the words,
+  by the rules of their segments, which the results name. It lists each once, best first, up to the
+  limit.
+- The plan reindexes only marked documents, at most a segment's worth at a time, repacks nothing until
+  they're done, and ends exactly when every segment is current. The backlog has exactly the marked
+  documents and stale segments, and each step moves the documents that it reports.
+- Reindexing and merging keep each document's text, drop no document, and bring back no removed or
+  replaced copy.
+- Two stores with the same documents and latest rules, in which every segment is current, give the
+  same results, scores and order. So a finished index answers as a fresh one (src/freshness.stet).
+- A change cleans up only after it has saved the catalog, and the cleanup never picks a segment that
+  holds a current document.
 
-Checked on every call: a repacked segment has the latest rules' terms for all its words, and every
-block that's read has the right checksum.
+Checked on every call: every block that's read has the right checksum, a document that's shown or
+moved has the id that the catalog expects there, a repacked segment's vocabulary has the latest rules'
+terms, and a score is a number.
 
-Only tested: how rules turn words into terms, building and saving a segment's vocabulary and
-postings, passing each saved vocabulary to its examination, finding the matches by each segment's own
-rules, the scores, and the printed reports. So is the whole promise that the finished index answers
-as a fresh one does, on generated histories.
-Crashes, power cuts, failing disks and concurrent commands are tested by simulation.
+Only tested:
+- How a text or a query is cut into words, how rules turn a word into terms, and the BM25 formula. The
+  claims call that same code. Generated histories compare the scores with a separate formula.
+- That segments, rules and the catalog read back, including finding a term in a segment's file. A
+  store that an earlier build saved, in test/saved, has to go on giving its answers.
+- That `add`, `remove` and `publish` carry out just what was asked, that a valid command succeeds, and
+  that `reindex` and `compact` come to an end.
+- `preview`, `verify`, and all that's printed.
+- Crashes, power cuts, failing disks and concurrent commands, by simulation.
 
 ## Size
 
