@@ -30,7 +30,7 @@
   is only folded and split.
 - Accents count, unless a table replaces them. Full-width forms and invisible characters don't.
 - A document has a query's word if it has all of that word's terms, anywhere. There are no phrases.
-  The word counts as often as the rarest of those terms, and once however often the query repeats it.
+  The word counts as often as the rarest of those terms. Repeating it, spelled the same, adds nothing.
 - A word that a document's rules ignore isn't needed to find it. A query of only such words finds
   nothing.
 - Titles are searched like the text. Scores are BM25, over the current documents of the same
