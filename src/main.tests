@@ -2,7 +2,8 @@
 import sim
 import tasks
 import server/scenarios {
-  CommandResult, check_all_or_nothing, check_concurrent, read_file_bytes, run_command, write_file,
+  CommandResult, check_all_or_nothing, check_concurrent, read_file, read_file_bytes, run_command,
+  write_file,
 }
 
 const first_rules = "[en]\nignore the\nending s\n[es]\nignore la\n"
@@ -263,6 +264,14 @@ test "a request with a mistake in it changes nothing" with scenarios {
     expect run_command("init . v1") == refused("a new store needs an empty folder")
     expect run_command("add other food") == refused("there's no store in that folder")
     expect sift("list s") == before
+  })
+}
+
+test "init doesn't overwrite a rule file that's kept as rules/1" with scenarios {
+  with_files(() => {
+    write_file("office/rules/1", second_rules)
+    expect run_command("init office v1") == refused("a new store needs an empty folder")
+    expect read_file("office/rules/1") == second_rules
   })
 }
 
