@@ -8,6 +8,19 @@ fn put(text: Str) {
   change("s", (edit opened) => opened.seal(segment.build([english("a", text)], rules_of([]), 1)))
 }
 
+// Whatever names a store uses, a file of the user's may have one of them.
+test "no store is made in a folder that has a user's file" (contents: List<u8>) {
+  create("s", rules_of([]))
+  put("text")
+  for at, entry in io.walk("s", _ => true) {
+    Fs.write_file("office{at}/{entry.name}", contents)
+    before = io.walk("office{at}", _ => true).map(found => found.name)
+    expect create("office{at}", rules_of([])) fails FolderProblem.not_empty
+    expect io.walk("office{at}", _ => true).map(found => found.name) == before
+    expect Fs.files["office{at}/{entry.name}"] == contents
+  }
+}
+
 test "every version of the rules reads back" (
   first: List<SampleRule>,
   later: List<List<SampleRule>>,
