@@ -54,10 +54,11 @@ const subfolders: List<Text> = ["queue", "rules", "segments"]
 
 // Whether the folder has nothing but what an interrupted `create` leaves.
 fn is_unused(folder: Path) -> Bool {
-  io.walk(folder, below => subfolders.has(below)).all(entry => {
-    subfolders.has(entry.name)
-      or entry.name == "rules/1"
-      or file_trees.is_unfinished(entry.name.trim_prefix("rules/"))
+  io.walk(folder, below => subfolders.has(below)).all(entry => match entry.stat.kind {
+    :folder => subfolders.has(entry.name)
+    :file if entry.name == "rules/1" => block.is_whole(io.read(entry.path))
+    :file => file_trees.is_unfinished(entry.name.trim_prefix("rules/"))
+    else => false
   })
 }
 
