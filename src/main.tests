@@ -436,6 +436,24 @@ test "two commands at once act as if one ran after the other" (
   })
 }
 
+// Searches again and again while a command waits for a slow disk.
+fn expect_quick_searches_during(command: Str) {
+  sync_time = 1s
+  scenarios.main_host().set_disk_fault(:slow(sync_time))
+  writer = scenarios.start_command(command)
+  while writer.wait_for_exit(sync_time / 4) is none {
+    start = Clock.monotonic()
+    expect found("renta") == "renta"
+    expect Clock.monotonic() - start < sync_time / 4
+  }
+
+  expect writer.exit_code() == 0
+}
+
+test "a search doesn't wait while compact removes files" with scenarios {
+  with_store(() => expect_quick_searches_during("compact s"))
+}
+
 // Each merge is a change of its own, so the segments that are left depend on the order. The answers
 // mustn't.
 test "a command beside compact does what it would have done alone" with scenarios {
