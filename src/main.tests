@@ -450,8 +450,20 @@ fn expect_quick_searches_during(command: Str) {
   expect writer.exit_code() == 0
 }
 
-test "a search doesn't wait while compact removes files" with scenarios {
-  with_store(() => expect_quick_searches_during("compact s"))
+test "a search never waits for a writer's disk" with scenarios {
+  (preparation, command) = each(
+    ("status s", "compact s"),
+    ("status s", "add s guidance"),
+    ("status s", "remove s food"),
+    ("status s", "publish s v2"),
+    ("publish s v2", "reindex s"),
+  )
+
+  with_store(() => {
+    _ = sift(preparation)
+    write_file("s/segments/9", "from an interrupted change")
+    expect_quick_searches_during(command)
+  })
 }
 
 // Each merge is a change of its own, so the segments that are left depend on the order. The answers
