@@ -70,6 +70,11 @@ pub fn view<R: Owned, E>(folder: Path, work: fn(Store) -> R fails E) -> R {
   work(load(folder))
 }
 
+fn has_readers(folder: Path) -> Bool {
+  _alone = io.lock("{folder}/segments/", 0s) catch io.Error { reason: :busy, .. } { return true }
+  false
+}
+
 // Runs `work` with no other writer, and saves all that it did, or nothing if it fails.
 pub fn change<R, E>(folder: Path, work: fn(edit Store) -> R fails E) -> R {
   claim before io.remove(_, _) { Store.save_catalog returned _ }
@@ -105,14 +110,15 @@ fn load(folder: Path) -> Store {
 
 fn Store.save_catalog(self) { io.save("{@folder}/catalog", block.encode(@catalog)) }
 
-// Does nothing while there's a reader, which may be using an earlier catalog.
+// Does nothing while there's a reader, which may be using an earlier catalog. One that starts later
+// loads this catalog, so it needn't be kept out.
 fn Store.remove_unused_files(self) {
   // No current document's segment is ever removed.
   claim before Store.remove_segment_file(_, number) {
     every _, home in @catalog.homes { home.segment != number }
   }
 
-  _alone = io.lock("{@folder}/segments/", 0s) catch io.Error { reason: :busy, .. } { return }
+  if has_readers(@folder) { return }
 
   _ = file_changes.remove_temps("{@folder}/segments")
   for name in io.list_names("{@folder}/segments") {
