@@ -48,6 +48,18 @@ test "a reader keeps its files while a writer goes ahead" {
   expect io.list_names("s/segments") == ["3"]
 }
 
+test "an addition that fills the disk doesn't keep it full" {
+  create("s", rules_of([]))
+  built = segment.build([english("a", "text")], rules_of([]), 1)
+  Fs.free_bytes = 5 * segment_file.encode(built, 1).size
+  expect change("s", (edit opened) => for _ in 0..6 { opened.seal(built) }) fails io.Error {
+    reason: :full,
+    ..,
+  }
+
+  expect put("text") succeeds
+}
+
 test "a waiting writer gets in between another's steps" {
   create("s", rules_of([]))
   start = Clock.monotonic()
