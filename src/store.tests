@@ -60,6 +60,34 @@ test "an addition that fills the disk doesn't keep it full" {
   expect put("text") succeeds
 }
 
+type Mishap = refused_addition | replaced_beside_reader | killed_while_saving
+
+test "a change can use the room that earlier ones wasted" (mishaps: List<Mishap>) {
+  text = "word ".repeat(1000)
+  built = segment.build([english("a", text)], rules_of([]), 1)
+  encoded = segment_file.encode(built, 1)
+  create("s", rules_of([]))
+  put(text)
+
+  // There's room for the next copy of the segment and the catalog, but not for a third segment.
+  disk_size = space_used() + encoded.size * 3 / 2
+  for mishap in mishaps {
+    match mishap {
+      :refused_addition => expect change("s", (edit opened) => {
+        for _ in 0..3 { opened.seal(built) }
+        fail mishap
+      }) fails Mishap.refused_addition
+      :replaced_beside_reader => view("s", _ => put(text))
+      :killed_while_saving => file_changes.create_temp("s/segments").1.add(encoded)
+    }
+  }
+
+  Fs.free_bytes = max(disk_size - space_used(), 0)
+  expect put(text) succeeds
+}
+
+fn space_used() -> Int { Fs.files.values().sum(contents => contents.size) }
+
 test "a waiting writer gets in between another's steps" {
   create("s", rules_of([]))
   start = Clock.monotonic()
