@@ -1,5 +1,6 @@
 // The sift command: reads its arguments and input files, and prints the answer.
 import cli
+import file_changes
 import io
 import system
 import ./backlog { Backlog, BatchSize }
@@ -27,7 +28,26 @@ claim before Store.save_catalog(saved) inside store.create, store.change {
   }
 }
 
+// The cleanup goes by the catalog that's on the disk, and never by one that has yet to be saved.
+claim before Store.remove_unused_files(cleaned) inside store.change {
+  (last Store.save_catalog(saved) returned _ and identical(saved.catalog, cleaned.catalog))
+    or (Store.save_catalog never called
+      and any store.load(_) returned loaded { identical(loaded.catalog, cleaned.catalog) })
+}
+
 claim never uses io.save except [Store.save_catalog, Store.save_rules, Store.save_segment]
+claim never uses io.remove except [Store.remove_segment_file]
+claim never uses Store.remove_segment_file except [Store.remove_unused_files]
+
+claim never uses files except [
+  files.read,
+  io.lock,
+  io.make_folders,
+  io.save,
+  io.sync,
+  io.remove,
+  file_changes.remove_temps,
+]
 
 // A multilingual search store that stays searchable while its word rules change.
 type Command =

@@ -77,18 +77,15 @@ fn has_readers(folder: Path) -> Bool {
 
 // Runs `work` with no other writer, and saves all that it did, or nothing if it fails.
 pub fn change<R, E>(folder: Path, work: fn(edit Store) -> R fails E) -> R {
-  claim before io.remove(_, _) { Store.save_catalog returned _ }
-
   check_exists(folder)
   _writing = wait_for_turn(folder)
   var store = load(folder)
+  store.clean_up()  // What earlier changes left may have filled the disk.
+
   outcome = work(edit store)
   store.catalog.drop_vacant_segments()
   store.save_catalog()
-
-  // The change has been made, so it mustn't be reported as failed. The next one tries this again.
-  store.remove_unused_files() catch e { Log.line("sift: couldn't remove unused files: {e}") }
-
+  store.clean_up()
   outcome
 }
 
@@ -110,21 +107,29 @@ fn load(folder: Path) -> Store {
 
 fn Store.save_catalog(self) { io.save("{@folder}/catalog", block.encode(@catalog)) }
 
+// A change that's been made mustn't be reported as failed. The next one tries this again.
+fn Store.clean_up(self) {
+  @remove_unused_files() catch e { Log.line("sift: couldn't remove unused files: {e}") }
+}
+
 // Does nothing while there's a reader, which may be using an earlier catalog. One that starts later
 // loads this catalog, so it needn't be kept out.
 fn Store.remove_unused_files(self) {
-  // No current document's segment is ever removed.
+  // No current document's segment is ever removed, and a power cut can't make it current again.
   claim before Store.remove_segment_file(_, number) {
-    every _, home in @catalog.homes { home.segment != number }
+    io.sync returned _ and every _, home in @catalog.homes { home.segment != number }
   }
 
   if has_readers(@folder) { return }
 
   _ = file_changes.remove_temps("{@folder}/segments")
-  for name in io.list_names("{@folder}/segments") {
-    number = SegmentNumber.of(name.to_int() else continue) else continue
-    if not @catalog.segments.has(number) { @remove_segment_file(number) }
-  }
+  unused = io.list_names("{@folder}/segments")
+    .filter_map(name => SegmentNumber.of(try name.to_int()))
+    .filter(number => not @catalog.segments.has(number))
+  if unused.is_empty() { return }
+
+  io.sync(@folder)  // Whoever saved this catalog may have been killed before it was durable.
+  for number in unused { @remove_segment_file(number) }
 }
 
 fn Store.remove_segment_file(self, number: SegmentNumber) { io.remove(@segment_path(number)) }
