@@ -344,6 +344,16 @@ test "a segment from another store can't bring a removed document back" with sce
   })
 }
 
+test "a search reports a segment that has words in a document with none" with scenarios {
+  with_files(() => {
+    _ = sift("init s v1")
+    _ = sift("add s -", guidance.replace("Ayuda", "").replace("La renta", "La"))
+    swap_first_segment(first_rules, guidance)
+    expect run_command("search s renta")
+      == CommandResult { exit_code: 4, stderr: "sift: s/segments/1 is damaged\n" }
+  })
+}
+
 test "a segment that was built by other rules isn't merged" with scenarios {
   with_store(() => {
     swap_first_segment("", guidance)
