@@ -5,6 +5,7 @@ import server/scenarios {
   CommandResult, check_all_or_nothing, check_concurrent, read_file, read_file_bytes, run_command,
   write_file,
 }
+import ./samples { SampleLanguage, SampleRule, SampleWord, text_of }
 
 const first_rules = "[en]\nignore the\nending s\n[es]\nignore la\n"
 
@@ -360,6 +361,47 @@ test "a segment that was built by other rules isn't merged" with scenarios {
     expect run_command("compact s") == CommandResult {
       exit_code: 4,
       stderr: "sift: segment 1 differs from a fresh index of its documents\n",
+    }
+  })
+}
+
+// A store of one segment, whose rules have changed once.
+data SampleStore { rules: [SampleRule; 2], documents: [(SampleLanguage, SampleWord?); 2] }
+
+fn SampleStore.make(self, folder: Str) {
+  lines = List.filled_by(@documents.size, at => {
+    (language, word) = @documents[at]
+    Document { id: "d{at}", language: language.tag, text: word?.text else "" }.to_json()
+  })
+
+  for at, rule in @rules { write_file("rules{at}", "# Draft {at}\n{rule.lines}") }
+  _ = sift("init {folder} rules0")
+  _ = sift("add {folder} -", lines.join("\n"))
+  _ = sift("publish {folder} rules1")
+}
+
+test "with a file from another store, a command succeeds or reports damage that verify finds" (
+  ours: SampleStore,
+  theirs: SampleStore,
+) with scenarios {
+  file = each("segments/1", "rules/1", "rules/2", "catalog")
+  with_files(() => {
+    ours.make("s")
+    theirs.make("t")
+    write_file("s/{file}", read_file_bytes("t/{file}") else panic("both stores have this file"))
+
+    is_damaged = run_command("verify s").exit_code == 4
+    for command in [
+      "search s --any {text_of(SampleWord.all)}",
+      "show s d1",
+      "preview s v2",
+      "remove s d0",
+      "reindex s",
+      "compact s",
+      "status s",
+    ] {
+      code = run_command(command).exit_code
+      expect code == 0 or (is_damaged and code == 4)
     }
   })
 }
