@@ -100,6 +100,10 @@ pub spec fn is_ranking(hits: [Hit], catalog: Catalog, matches: Matches, need: Ne
 
 // Returns the results, best first, and in the order of their ids if they tie.
 pub fn rank(catalog: Catalog, matches: Matches, need: Need) -> List<Hit> {
+  proved require every _, home in catalog.homes {
+    if matches.has((home.segment, home.slot)) { home.length > 0 }
+  }
+
   // No document is listed twice, however many copies of it matched.
   claim every j in 0..result.size {
     every i in 0..j { result[i].id != result[j].id }

@@ -108,11 +108,21 @@ pub fn run(store: Store, query: Query) -> Answer {
     }
   }
 
+  check_lengths(store, matches)
   hits = ranking.rank(store.catalog, matches, query.need)
   shown = hits.first_items(query.limit)
   documents = store.documents(shown.map(hit => hit.id))
   best = shown.map(hit => (hit, documents[hit.id]))
   Answer { words, readings, best, total: hits.size }
+}
+
+// A segment from another store may have words in a document that the catalog says has none.
+fn check_lengths(store: Store, matches: Matches) {
+  for _, home in store.catalog.homes {
+    if home.length == 0 and matches.has((home.segment, home.slot)) {
+      fail store.damaged_segment(home.segment)
+    }
+  }
 }
 
 fn distinct_words(text: Str) -> List<Text> {

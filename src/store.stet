@@ -152,6 +152,10 @@ pub fn Store.open_segment(self, number: SegmentNumber) -> SegmentFile {
   segment_file.open(@segment_path(number), number)
 }
 
+pub fn Store.damaged_segment(self, number: SegmentNumber) -> Damaged {
+  Damaged { file: @segment_path(number).display() }
+}
+
 // Reads a whole segment, whose current copies are in `slots`. Its checksums can be right though it
 // came from another store, and repacking it would then bring in documents that aren't current.
 pub fn Store.read_segment(self, number: SegmentNumber, slots: Set<Slot>) -> Segment {
@@ -170,7 +174,7 @@ pub fn Store.read_segment(self, number: SegmentNumber, slots: Set<Slot>) -> Segm
     sealed.documents.get(slot) is some(document) and @catalog.is_at(document.id, number, slot)
   })
 
-  if not has_its_copies { fail Damaged { file: @segment_path(number).display() } }
+  if not has_its_copies { fail @damaged_segment(number) }
   sealed
 }
 
@@ -236,7 +240,7 @@ fn Store.read_documents(
       found.get(id)?.id == if ids[..at].has(id) { id } else { (old found).get(id)?.id }
     }
 
-    if document.id != ids[at] { fail Damaged { file: @segment_path(number).display() } }
+    if document.id != ids[at] { fail @damaged_segment(number) }
     found[ids[at]] = document
   }
 }
