@@ -208,6 +208,14 @@ test "a preview lists the words that would change, and changes nothing" with sce
   })
 }
 
+test "a long word doesn't widen the other lines of a preview" with scenarios {
+  with_store(() => {
+    before = sift("preview s v2").lines()[..2].join("\n")
+    add_text("image", "x".repeat(500) + "ies")
+    expect sift("preview s v2").starts_with(before)
+  })
+}
+
 test "a document can't send control characters to the terminal" with scenarios {
   with_store(() => {
     _ = sift("add s -", `{"id":"new","language":"en","title":"\u001bfamilies","text":""}`)
