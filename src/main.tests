@@ -216,6 +216,28 @@ test "a long word doesn't widen the other lines of a preview" with scenarios {
   })
 }
 
+test "a long field adds just a few copies of itself to what's printed" with scenarios {
+  long = "x".repeat(5000)
+  plain = Document { id: "new", language: "en", text: "forms" }
+  unusual = each(
+    Document { ..plain, id: long },
+    Document { ..plain, language: long },
+    Document { ..plain, title: "{long}ies" },
+    Document { ..plain, text: "forms {long}ies" },
+  )
+
+  others = List.filled_by(20, at => Document { ..plain, id: "d{at}", text: "forms word{at}ies" })
+  commands = ["list s", "search s forms --limit 99 --explain", "preview s v2", "status s"]
+  with_store(() => {
+    _ = sift("add s -", others.map(other => other.to_json()).join("\n"))
+    sizes_before = commands.map(command => sift(command).size)
+    _ = sift("add s -", unusual.to_json())
+
+    // A preview prints a word with its terms before and after.
+    for at, command in commands { expect sift(command).size - sizes_before[at] < 4 * long.size }
+  })
+}
+
 test "a document can't send control characters to the terminal" with scenarios {
   with_store(() => {
     _ = sift("add s -", `{"id":"new","language":"en","title":"\u001bfamilies","text":""}`)
