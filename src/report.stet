@@ -9,6 +9,29 @@ import ./preview { Preview }
 import ./rules { Rules }
 import ./search { Answer }
 
+const widest_column = 80
+
+// A row with a longer cell is laid out alone, or every other row would be padded to its width.
+fn in_columns(rows: [List<Text>], alignments: [unicode.Align]) -> Text {
+  aligned = unicode.format_table(rows.filter(row => fits_columns(row)), alignments)
+  var lines = aligned.split('\n'), output = ""
+  for row in rows {
+    if fits_columns(row) {
+      line = lines.next() else panic("a table has a line for each row")
+      output.add("{line}\n")
+    } else {
+      output.add(unicode.format_table([row], alignments))
+    }
+  }
+
+  output
+}
+
+// Nothing is padded to the width of a last cell, such as a title.
+fn fits_columns(row: [Text]) -> Bool {
+  row[..row.size - 1].all(cell => cell.char_count() <= widest_column)
+}
+
 fn term_list(terms: [Text]) -> Text {
   if terms.is_empty() { "(ignored)" } else { terms.join(" ") }
 }
@@ -26,7 +49,7 @@ pub fn documents(catalog: Catalog) -> Text {
     row
   })
 
-  unicode.format_table(rows, [])
+  in_columns(rows, [])
 }
 
 pub fn results(answer: Answer) -> Text {
@@ -37,7 +60,7 @@ pub fn results(answer: Answer) -> Text {
   }
 
   shown = if rows.size < answer.total { "{rows.size.with_commas()} of " } else { "" }
-  "{unicode.format_table(rows, [:right])}{shown}{answer.total.with_noun("result")}\n"
+  "{in_columns(rows, [:right])}{shown}{answer.total.with_noun("result")}\n"
 }
 
 pub fn readings(answer: Answer) -> Text {
@@ -51,7 +74,7 @@ pub fn readings(answer: Answer) -> Text {
     rows.push(row)
   }
 
-  unicode.format_table(rows, [])
+  in_columns(rows, [])
 }
 
 pub fn remaining(backlog: Backlog) -> Text {
@@ -80,7 +103,7 @@ pub fn status(catalog: Catalog) -> Text {
   }
 
   heading = "rules v{catalog.version}, {catalog.homes.size.with_noun("document")}\n"
-  segments = unicode.format_table(rows, [:left, :left, :left, :left, :right, :right, :right])
+  segments = in_columns(rows, [:left, :left, :left, :left, :right, :right, :right])
   heading + segments + remaining(Backlog.of(catalog))
 }
 
@@ -96,7 +119,7 @@ pub fn preview(outcome: Preview) -> Text {
     rows.push([change.language, spelling, effect, entry.value.with_noun("document")])
   }
 
-  "{unicode.format_table(rows, [])}if this were published, {remaining(outcome.backlog)}"
+  "{in_columns(rows, [])}if this were published, {remaining(outcome.backlog)}"
 }
 
 pub fn step(done: Step) -> Text {
