@@ -245,6 +245,14 @@ test "a document can't send control characters to the terminal" with scenarios {
   })
 }
 
+test "show escapes the one-character form of a terminal's escape sequence" with scenarios {
+  with_store(() => {
+    line = `{"id":"new","language":"en","title":"\u009b2J","text":""}`
+    _ = sift("add s -", line)
+    expect sift("show s new") == "{line}\n"
+  })
+}
+
 test "going back to the old rules leaves nothing to do" with scenarios {
   with_store(() => {
     _ = sift("publish s v2")
