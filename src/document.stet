@@ -44,3 +44,14 @@ test "a document reads back from its JSON" (title: Text, text: Text) {
   document = Document { id: "a", language: "en", title, text }
   expect Document.from_json(document.to_json()) == document
 }
+
+test "its JSON is safe to print, whichever characters it has" {
+  var text = ""
+  for code in 0..=0x10FFFF {
+    if Char.of(u32(code)) is some(c) and c.is_unsafe_to_print() { text.push_char(c) }
+  }
+
+  document = Document { id: "a\u{202E}", language: "en", title: text, text }
+  expect not document.to_json().chars.any(c => c.is_unsafe_to_print())
+  expect Document.from_json(document.to_json()) == document
+}
