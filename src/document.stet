@@ -21,8 +21,19 @@ pub fn Document.from_json(line: [u8]) -> Document {
   Document { id: given.id, language: tag, title: given.title, text: given.text }
 }
 
+// JSON allows some characters that a terminal would act on, so those are escaped too.
 pub fn Document.to_json(self) -> Text {
-  json.encode(DocumentJson { id: @id, language: @language, title: @title, text: @text })
+  encoded = json.encode(DocumentJson { id: @id, language: @language, title: @title, text: @text })
+  var escaped = ""
+  for c in encoded.chars {
+    if c.is_unsafe_to_print() {
+      for unit in "{c}".to_utf16() { escaped.add("\\u{unit.hex(4)}") }
+    } else {
+      escaped.push_char(c)
+    }
+  }
+
+  escaped
 }
 
 expect Document.from_json(`{"id":"a","language":"pt-BR","text":"Olá"}`)
