@@ -191,6 +191,16 @@ test "a reindex takes the affected documents first, and they stay searchable" wi
   })
 }
 
+test "a stale segment is still reported once its affected documents have gone" with scenarios {
+  left = "left to do: 0 documents to reindex, 1 stale segment to clear\n"
+  with_store(() => {
+    _ = sift("publish s v2")
+    for command in ["reindex s --steps 1", "status s", "preview s v2", "publish s v2"] {
+      expect sift(command).ends_with(left)
+    }
+  })
+}
+
 test "a preview lists the words that would change, and changes nothing" with scenarios {
   with_store(() => {
     _ = sift("add s -", `{"id":"new","language":"en","text":"families"}`)

@@ -78,6 +78,9 @@ pub fn readings(answer: Answer) -> Text {
 }
 
 pub fn remaining(backlog: Backlog) -> Text {
+  // A segment may still be stale when no document is left to reindex.
+  claim result.starts_with("nothing left") == backlog.stale.is_empty()
+
   if backlog.stale.is_empty() { return "nothing left to do: every segment is current\n" }
 
   affected = backlog.affected.size.with_noun("document")
