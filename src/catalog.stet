@@ -32,8 +32,9 @@ pub type Catalog {
 }
   // Every current document is in a segment that's searched.
   claim every _, home in @homes { @segments.has(home.segment) }
-  // A new segment never takes the number of one that's in use.
+  // A new segment never takes an earlier one's number, since a reader may still be using that file.
   claim every number, _ in @segments { number < @next_segment }
+  claim every method { @next_segment >= old @next_segment }
   // A current segment has nothing left to reindex.
   claim every _, entry in @segments {
     entry.version < @version or (entry.version == @version and entry.affected.is_empty())
@@ -158,6 +159,10 @@ pub fn Catalog.drop_vacant_segments(edit self) {
   claim identical(@homes, old @homes) and @version == old @version
   claim every number, entry in @segments {
     (old @segments).get(number) is some(before) and identical(entry, before)
+  }
+
+  claim every number, _ in @segments {
+    any _, home in @homes { home.segment == number }
   }
 
   var occupied = Set<SegmentNumber>()
