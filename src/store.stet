@@ -161,7 +161,9 @@ pub fn Store.damaged_segment(self, number: SegmentNumber) -> Damaged {
 pub fn Store.read_segment(self, number: SegmentNumber, slots: Set<Slot>) -> Segment {
   claim if succeeds {
     every slot in slots {
-      result.documents.get(slot) is some(document) and @catalog.is_at(document.id, number, slot)
+      result.documents.get(slot) is some(document)
+        and @catalog.homes.get(document.id) is some(home)
+        and (home.segment, home.slot) == (number, slot)
     }
   }
 
