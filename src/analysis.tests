@@ -43,6 +43,22 @@ test "a known word doesn't take a letter from its marks" {
 
 expect terms_of(Table {}, "ナンバー12") == "ナ ン バ ー 12"
 
+// A rule version doesn't record this code, so a change here would lose words in saved segments.
+test "each script that has no spaces is cut into letters" {
+  letters = each("か な", "カ ナ", "ກ ຂ", "ក ខ", "က ခ")
+  expect terms_of(Table {}, letters.replace(" ", "")) == letters
+}
+
+test "other scripts' words and numbers stay whole" {
+  word = each("주택", "إيجار", "ቤት", "٢٠٢٧", "२०२७")
+  expect Table {}.terms(word) == [word]
+}
+
+test "a word is normalized both before and after its case is folded" {
+  expect terms_of(Table {}, "𝐑𝐞𝐧𝐭") == "rent"
+  expect terms_of(Table {}, "Μα\u{390}ου") == "μα\u{390}ου"
+}
+
 test "the longest ending that leaves a stem is replaced, once" {
   var table = Table { kept: Set.of(["news"]) }
   for (ending, replacement) in [("s", ""), ("ies", "y"), ("ами", "")] {
