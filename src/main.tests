@@ -274,6 +274,13 @@ test "going back to the old rules leaves nothing to do" with scenarios {
   })
 }
 
+test "a rule file that differs by one letter makes a new version" with scenarios {
+  with_store(() => {
+    write_file("draft", first_rules.replace("la", "el"))
+    expect sift("publish s draft").starts_with("published rules v2\n")
+  })
+}
+
 test "compacting changes no answer, and leaves stale segments alone" with scenarios {
   with_store(() => {
     for command in ["publish s v2", "reindex s --batch 1 --steps 1"] { _ = sift(command) }
@@ -534,6 +541,10 @@ test "two commands at once act as if one ran after the other" (
     _ = sift("publish s v2")
     check_concurrent(first.arguments, second.arguments, reads: ["list s", "status s"])
   })
+}
+
+test "of two inits at once, one is refused and the other's rules are kept" with scenarios {
+  with_files(() => check_concurrent("init s v1", "init s v2", reads: ["rules s"]))
 }
 
 // Searches again and again while a command waits for a slow disk.
