@@ -58,3 +58,11 @@ expect_same_as_fresh() {
 expect_same_as_fresh
 "$PROGRAM" compact store
 expect_same_as_fresh
+
+# One compact clears removed documents from the disk, though that takes a merge for each segment.
+# The ids are looked for apart from words such as "word1000".
+copies() { cat fresh/segments/* | LC_ALL=C grep -acE "[^r]d(1000|$((count - 1)))[^0-9]" || true; }
+"$PROGRAM" remove fresh d1000 "d$((count - 1))"
+test "$(copies)" = 2
+"$PROGRAM" compact fresh
+test "$(copies)" = 0
