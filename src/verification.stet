@@ -1,6 +1,7 @@
 // Checks a store against its own documents, by indexing them all afresh.
 import ./catalog { Catalog }
 import ./review
+import ./rules { Rules, Version }
 import ./segment { Segment, SegmentNumber }
 import ./store { Store }
 
@@ -13,11 +14,19 @@ pub table Fault   | message: Str {
 pub data Inconsistent { segment: SegmentNumber, fault: Fault }
 
 pub fn verify(store: Store) {
-  versions = List.filled_by(store.catalog.version, at => store.rules(at + 1))
-  latest = versions[versions.size - 1]
+  // Every rule file is checked, but only those in use are kept, since each may hold a dictionary.
+  var in_use = Map<Version, Rules>()
+  for version in 1..=store.catalog.version {
+    tables = store.rules(version)
+    if store.catalog.segments.any((_, entry) => entry.version == version) {
+      in_use[version] = tables
+    }
+  }
+
+  latest = store.rules(store.catalog.version)
   for number, entry in store.catalog.segments {
     saved = store.open_segment(number).read_all()
-    if saved != segment.build(saved.documents, versions[entry.version - 1], entry.built_with) {
+    if saved != segment.build(saved.documents, in_use[entry.version], entry.built_with) {
       fail Inconsistent { segment: number, fault: :wrong_terms }
     }
 
