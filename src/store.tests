@@ -60,6 +60,9 @@ test "an addition that fills the disk doesn't keep it full" {
   expect put("text") succeeds
 }
 
+const unfinished_file = ".99.0123456789abcdef.saving~"
+expect file_trees.is_unfinished(unfinished_file)
+
 type Mishap = refused_addition | replaced_beside_reader | killed_while_saving
 
 test "a change can use the room that earlier ones wasted" (mishaps: List<Mishap>) {
@@ -78,7 +81,7 @@ test "a change can use the room that earlier ones wasted" (mishaps: List<Mishap>
         fail mishap
       }) fails Mishap.refused_addition
       :replaced_beside_reader => view("s", _ => put(text))
-      :killed_while_saving => file_changes.create_temp("s/segments").1.add(encoded)
+      :killed_while_saving => Fs.write_file("s/segments/{unfinished_file}", encoded)
     }
   }
 
