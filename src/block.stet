@@ -13,14 +13,9 @@ pub fn encode<T: Bytes<bytes.Anywhere>>(value: T) -> List<u8> {
   block
 }
 
-// Whether there's a value here, followed by its checksum.
-pub fn is_whole(block: [u8]) -> Bool {
-  end = block.size - checksum_size
-  end > 0 and block.le32(end) == crc.crc32c(0, block[..end])
-}
-
 // `file` is where the block came from.
 pub fn decode<T: Bytes<bytes.Anywhere> + Owned>(block: [u8], file: Str) -> T {
-  if not is_whole(block) { fail Damaged { file } }
-  bytes.try_decode<T>(block[..block.size - checksum_size]) else fail Damaged { file }
+  end = block.size - checksum_size
+  if end < 0 or block.le32(end) != crc.crc32c(0, block[..end]) { fail Damaged { file } }
+  bytes.try_decode<T>(block[..end]) else fail Damaged { file }
 }

@@ -56,10 +56,15 @@ const subfolders: List<Text> = ["queue", "rules", "segments"]
 fn is_unused(folder: Path) -> Bool {
   io.walk(folder, below => subfolders.has(below)).all(entry => match entry.stat.kind {
     :folder => subfolders.has(entry.name)
-    :file if entry.name == "rules/1" => block.is_whole(io.read(entry.path))
+    :file if entry.name == "rules/1" => is_saved_rules(entry.path)
     :file => file_trees.is_unfinished(entry.name.trim_prefix("rules/"))
     else => false
   })
+}
+
+fn is_saved_rules(path: Path) -> Bool {
+  _ = block.decode<Text>(io.read(path), path.display()) catch Damaged { .. } { return false }
+  true
 }
 
 // Runs `work` on the store as it is now. Changes go on meanwhile, but `work` doesn't see them, and

@@ -21,6 +21,11 @@ test "no store is made in a folder that has a user's file" (contents: List<u8>) 
   }
 }
 
+test "a user's file isn't overwritten just because it ends in a right checksum" {
+  Fs.write_file("s/rules/1", each(List.filled(4, u8(0)), List.filled(8, u8(0xFF))))
+  expect create("s", rules_of([])) fails FolderProblem.not_empty
+}
+
 test "every version of the rules reads back" (
   first: List<SampleRule>,
   later: List<List<SampleRule>>,
