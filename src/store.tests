@@ -96,6 +96,22 @@ test "a change can use the room that earlier ones wasted" (mishaps: List<Mishap>
 
 fn space_used() -> Int { Fs.files.values().sum(contents => contents.size) }
 
+test "a power cut loses no document after a cleanup that followed a killed change" {
+  create("s", rules_of([]))
+  put("first")
+
+  // This change is killed before it has synced its catalog's new name.
+  var killed = load("s")
+  killed.seal(segment.build([english("a", "second")], rules_of([]), 1))
+  killed.catalog.drop_vacant_segments()
+  io.save("s/next", block.encode(killed.catalog))
+  io.rename("s/next", "s/catalog", durable: false)
+
+  load("s").clean_up()
+  Disk.restart(each(0..10))
+  expect view("s", opened => opened.documents(["a"]))["a"].text == "second"
+}
+
 test "a waiting writer gets in between another's steps" {
   create("s", rules_of([]))
   start = Clock.monotonic()
