@@ -9,6 +9,21 @@
 - **Does "exactly as a fresh one would" cover the rule version that a result names?** It covers the
   documents, their scores and their order. The version is the store's latest, which in a fresh store
   has the number 1.
+- **Should "snap" find "SNAP™", and "benefits" find "benefits¹"?** They don't. Such signs are spelled
+  out before any rule runs, to give "snaptm" and "benefits1", and `replace ™ =` would drop the "tm" of
+  "apartment". Splitting there would change the answers of saved stores, so see the next question.
+- **Should a rule version record the built-in folding and splitting too?** It records only the rule
+  file. So that code, and its Unicode version (17), can't change without losing words in segments that
+  are called current, until another version is published and reindexed.
+- **Should a rule file be refused if it can't mean what it says?** These are accepted: a `# comment`
+  after a rule, whose words join the rule; a word that can never match, as in `ignore e-mail` with no
+  `join -`; and lines that end in a lone CR, which count as one line. Only `preview` and `terms` show it.
+- **Should `add` read all of its input before it takes its turn?** It doesn't, to save memory and disk.
+  So a stalled input holds up every writer, and one that comes from another writer hangs both.
+- **Should the catalog record a checksum of each file?** It doesn't. So a segment from another copy of
+  the store, with the same ids and lengths, passes `verify` and gives that copy's texts.
+- **Should an id be refused if it has a direction mark, or a space at either end?** It's accepted, but
+  `list` and `search` don't show those, so two ids can look alike.
 
 ## Rules that must always hold
 1. Every current document is searchable exactly once, at every moment of a reindex. A replaced or
@@ -35,12 +50,13 @@
   nothing.
 - Titles are searched like the text. Scores are BM25, over the current documents of the same
   language, and ties go by id.
-- A heading may be repeated. Two results for one ending or compound are refused.
+- A heading may be repeated. Two results for one ending or compound are refused. The last `min-stem` wins.
 - Publishing the latest rule file again does nothing. Any other text makes a new version, even in
   the middle of a reindex, and the remaining work is worked out afresh.
 - New documents always get the latest rules. Nothing is reindexed or merged until it's asked for.
 - Writers take turns, and `add` keeps its turn until its input ends. A search doesn't wait for them.
 - A removed document's text stays on disk until its segment is vacated, by `reindex` or `compact`. If
   a reader is running then, the file stays until a later change.
+- What a failed or killed command wrote stays on disk until the next writer starts with no reader running.
 - `reindex` and `compact` stop, and report damage, at a segment file that lacks the documents that the
   catalog says it has.

@@ -51,7 +51,8 @@ read or written, and 4 for a damaged store.
 ## Rule files
 
 A heading such as `[en]` or `[pt pt-br]` begins the rules for those languages, and a line that starts
-with `#` is a comment. Each word is folded to lower case, and then goes through these in order.
+with `#` is a comment. Each word, in a text or in a rule, is folded to lower case and to Unicode's
+plain forms (NFKC), so `™` is `tm` and `²` is `2`. A text's words then go through these in order.
 
 | Line | Meaning |
 |-|-|
@@ -82,17 +83,18 @@ Proved:
   limit.
 - The plan reindexes only marked documents, at most a segment's worth at a time, repacks nothing until
   they're done, and ends exactly when every segment is current. The backlog has exactly the marked
-  documents and stale segments, and each step moves the documents that it reports.
+  documents and stale segments, and each step moves the documents that it reports. The report's last
+  line says that nothing is left exactly when its backlog has no stale segment.
 - Reindexing and merging keep each document's text, drop no document, and bring back no removed or
   replaced copy.
 - Two stores with the same documents and latest rules, in which every segment is current, give the
   same results, scores and order. So a finished index answers as a fresh one (src/freshness.stet).
-- A change cleans up only after it has saved the catalog, and the cleanup never picks a segment that
-  holds a current document.
+- The cleanup goes by the catalog that was loaded or last saved, and never picks a segment that holds a
+  current document. The number for the next segment never goes down.
 
 Checked on every call: every block that's read has the right checksum, a document that's shown or
 moved has the id that the catalog expects there, a repacked segment's vocabulary has the latest rules'
-terms, and a score is a number.
+terms, a document that matches has a length, and a score is a number.
 
 Only tested:
 - How a text or a query is cut into words, how rules turn a word into terms, and the BM25 formula. The
@@ -101,7 +103,8 @@ Only tested:
   store that an earlier build saved, in test/saved, has to go on giving its answers.
 - That `add`, `remove` and `publish` carry out just what was asked, that a valid command succeeds, and
   that `reindex` and `compact` come to an end.
-- `preview`, `verify`, and all that's printed.
+- That `init` overwrites no file of the user's, and that the cleanup frees the disk.
+- `preview`, `verify`, and the rest of what's printed.
 - Crashes, power cuts, failing disks and concurrent commands, by simulation.
 
 ## Size
@@ -109,3 +112,8 @@ Only tested:
 With 200,000 documents (245 MB), adding them took 14 s, a search 0.04 to 0.14 s, publishing 1 s, and
 a reindex that affected a third of them 14 s, each in under 150 MB of memory. Every command reads the
 whole catalog, which has an entry for each document, and every change rewrites it.
+
+Memory also grows with the text in a segment, which holds up to 4,096 documents of any size. Chinese
+with no `word` rules costs the most: 25 MB of it took 0.8 GB to add, and 1.2 GB to publish new rules for.
+A search keeps a count for each of its words in each document that has any, so 1,000 words over 100,000
+documents took 2 s and 0.9 GB.
