@@ -155,13 +155,18 @@ fn add_lines(edit opened: Store, edit input: io.Reader, file: cli.FileOrDash) ->
 }
 
 fn remove(folder: Path, ids: Set<DocumentId>) -> Text {
-  store.change(folder, (edit opened) => {
-    for id in ids {
-      if not opened.remove(id) { fail no_such_document(id) }
-    }
-  })
-
+  store.change(folder, (edit opened) => remove_all(edit opened, ids))
   "removed {ids.size.with_noun("document")}\n"
+}
+
+fn remove_all(edit opened: Store, ids: Set<DocumentId>) {
+  claim every contents: Contents {
+    if contents.fits(old opened.catalog) { contents.fits(opened.catalog) }
+  }
+
+  for id in ids {
+    if not opened.remove(id) { fail no_such_document(id) }
+  }
 }
 
 fn show(folder: Path, id: DocumentId) -> Text {
