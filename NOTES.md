@@ -1,29 +1,7 @@
 # Notes
 
 ## Open questions
-- **Do the words of a replaced or removed document still count among a segment's "original words"?**
-  Taken strictly: they do. So a segment whose affected documents have moved out is never just
-  relabeled. Its other documents are copied, with the terms that they have, to a new segment.
-- **What is an "original word", when the rules that split words can change?** A run of characters
-  between whitespace, exactly as it was written. No rule can reach across whitespace.
-- **Does "exactly as a fresh one would" cover the rule version that a result names?** It covers the
-  documents, their scores and their order. The version is the store's latest, which in a fresh store
-  has the number 1.
-- **Should "snap" find "SNAP™", and "benefits" find "benefits¹"?** They don't. Such signs are spelled
-  out before any rule runs, to give "snaptm" and "benefits1", and `replace ™ =` would drop the "tm" of
-  "apartment". Splitting there would change the answers of saved stores, so see the next question.
-- **Should a rule version record the built-in folding and splitting too?** It records only the rule
-  file. So that code, and its Unicode version (17), can't change without losing words in segments that
-  are called current, until another version is published and reindexed.
-- **Should a rule file be refused if it can't mean what it says?** These are accepted: a `# comment`
-  after a rule, whose words join the rule; a word that can never match, as in `ignore e-mail` with no
-  `join -`; and lines that end in a lone CR, which count as one line. Only `preview` and `terms` show it.
-- **Should `add` read all of its input before it takes its turn?** It doesn't, to save memory and disk.
-  So a stalled input holds up every writer, and one that comes from another writer hangs both.
-- **Should the catalog record a checksum of each file?** It doesn't. So a segment from another copy of
-  the store, with the same ids and lengths, passes `verify` and gives that copy's texts.
-- **Should an id be refused if it has a direction mark, or a space at either end?** It's accepted, but
-  `list` and `search` don't show those, so two ids can look alike.
+None.
 
 ## Rules that must always hold
 1. Every current document is searchable exactly once, at every moment of a reindex. A replaced or
@@ -35,9 +13,20 @@
 5. The report says that nothing is left only when that's so, and the index then answers exactly as a
    fresh one would.
 6. A crash or a full disk never loses a change that was confirmed, and never leaves half of one.
-7. A store that an earlier build saved goes on answering as it did.
+7. A store that an earlier build saved goes on answering as it did. It can still be given new rules,
+   reindexed, compacted and verified, even if it holds a rule file or an id that would now be refused.
 
 ## Other rules
+- An original word is a run of characters between whitespace, exactly as it was written. No rule can
+  reach across whitespace.
+- The words of a replaced or removed document still count among its segment's original words. So a
+  segment whose affected documents have moved out is repacked, and never just relabeled.
+- "As a fresh one would" covers the documents, their scores and their order. The version that a result
+  names is the store's latest, which in a fresh store has the number 1.
+- A word that `break` cuts is still one original word, whose terms are its parts', in order. So adding
+  or removing a `break` reindexes just the documents whose words it changes.
+- An item of `break` is one code point, so a letter with a separate accent is refused. So are control
+  characters and invisible ones, such as a soft hyphen or a zero-width space.
 - An id is unique across languages. Adding one again replaces the document, and within one input the
   last line wins.
 - One bad line refuses a whole `add`, and one unknown id a whole `remove`.
@@ -54,7 +43,7 @@
 - Publishing the latest rule file again does nothing. Any other text makes a new version, even in
   the middle of a reindex, and the remaining work is worked out afresh.
 - New documents always get the latest rules. Nothing is reindexed or merged until it's asked for.
-- Writers take turns, and `add` keeps its turn until its input ends. A search doesn't wait for them.
+- Writers take turns. A search doesn't wait for them.
 - A removed document's text stays on disk until its segment is vacated, by `reindex` or `compact`. If
   a reader is running then, the file stays until a later change.
 - What a failed or killed command wrote stays on disk until the next writer starts with no reader running.

@@ -107,6 +107,15 @@ Only tested:
 - `preview`, `verify`, and the rest of what's printed.
 - Crashes, power cuts, failing disks and concurrent commands, by simulation.
 
+## Limits
+
+- A listed word that can never match, such as `ignore e-mail` with no `join -`, is accepted. Try a
+  draft with `terms` or `preview` to see what it does.
+- `add` keeps its turn until its input ends, and other writers wait for it. Save slow input to a file
+  first.
+- The catalog has no checksum of each file, so a file from another copy of the store can go unnoticed.
+  Copy or restore a store whole.
+
 ## Size
 
 With 200,000 documents (245 MB), adding them took 14 s, a search 0.04 to 0.14 s, publishing 1 s, and
