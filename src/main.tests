@@ -468,12 +468,24 @@ const saved_store = embed "../test/saved/store/"
 const saved_session: [u8] = embed "../test/saved/session.txt"
 
 test "a store that an earlier build saved still answers as it did" with scenarios {
+  replay(saved_store, saved_session)
+}
+
+// The same goes for this one. Its rule files have comments after rules and lone carriage returns,
+// and its ids have stray spaces and direction marks.
+const lenient_store = embed "../test/saved/lenient/store/"
+const lenient_session: [u8] = embed "../test/saved/lenient/session.txt"
+
+test "a saved store still works, though its rule files and ids have mistakes" with scenarios {
+  replay(lenient_store, lenient_session)
+}
+
+fn replay(store_files: [(Str, [u8])], session: [u8]) {
   with_files(() => {
     _ = sift("init s v1")  // This makes the empty folder, which git doesn't keep.
-    for (name, contents) in saved_store { write_file("s/{name}", contents) }
+    for (name, contents) in store_files { write_file("s/{name}", contents) }
 
-    session = saved_session.utf8_lossy()
-    for exchange in session.trim_prefix("$ ").split_text("$ ") {
+    for exchange in session.utf8_lossy().trim_prefix("$ ").split_text("$ ") {
       (command, printed) = exchange.cut('\n')
       expect printed == sift(command)
     }

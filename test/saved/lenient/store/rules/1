@@ -1,0 +1,4 @@
+X)[en]
+ignore the  # common words
+ending s
+iÙu

@@ -1,0 +1,1 @@
+X$# Our rules[en]break ‚Ñ¢ending sêís

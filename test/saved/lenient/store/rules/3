@@ -1,0 +1,4 @@
+XA[en]
+ignore theending s
+split childcare = child care # compound
+ию├/
