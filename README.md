@@ -52,10 +52,12 @@ read or written, and 4 for a damaged store.
 
 A heading such as `[en]` or `[pt pt-br]` begins the rules for those languages, and a line that starts
 with `#` is a comment. Each word, in a text or in a rule, is folded to lower case and to Unicode's
-plain forms (NFKC), so `™` is `tm` and `²` is `2`. A text's words then go through these in order.
+plain forms (NFKC), so `™` is `tm` and `²` is `2`. Only `break` comes before that. The words of a title,
+a text or a query go through these in order.
 
 | Line | Meaning |
 |-|-|
+| `break ™ ¹ ²` | Cut a word at each of these characters, and drop the character. |
 | `replace á à = a` | Replace these letters anywhere. With nothing after `=`, drop them. |
 | `join ' -` | Words are split at every sign, except at one of these between two letters. |
 | `word 住房 补贴` | Cut Chinese, Japanese, Thai, Lao, Khmer and Burmese at the longest listed word, or else into letters. |
@@ -64,6 +66,11 @@ plain forms (NFKC), so `™` is `tm` and `²` is `2`. A text's words then go thr
 | `keep news` | Never take an ending off these. |
 | `ending s ing`, `ending ies = y` | Drop or replace the longest ending that fits. |
 | `min-stem 3` | An ending fits if it leaves this many characters. 3 is the default. |
+
+Each item of `break` is one visible character, taken exactly as it's written, and several such lines add
+up. The line above lets `snap` find "SNAP™" and `500` find "$500²", and leaves "apartment" and "21"
+alone. Each part of a word is folded and goes through the other rules by itself, so no `replace`, `join`
+or `word` reaches across the cut.
 
 ## What's proved, and what's tested
 

@@ -4,8 +4,9 @@
 // segment's vocabulary show which documents a rule change affects.
 import unicode
 
-// One language's rules. Every text in it has been through `normalize`.
+// One language's rules. Everything in it but `breaks` has been through `normalize`.
 pub data Table {
+  breaks: Set<Char> = Set(),              // where a word is cut, before it's normalized
   replacements: List<(Text, Text)> = [],  // applied in order, anywhere in a word
   joiners: Set<Char> = Set(),             // signs that don't split a word
   dictionary: Dictionary = Dictionary {},
@@ -63,6 +64,11 @@ pub fn normalize(word: Str) -> Text {
 }
 
 pub fn Table.terms(self, word: Str) -> List<Text> {
+  if @breaks.is_empty() { return @unbroken_terms(word) }
+  unicode.split_where(word, c => @breaks.has(c)).flat_map(part => @unbroken_terms(part))
+}
+
+fn Table.unbroken_terms(self, word: Str) -> List<Text> {
   var spelling = normalize(word), terms = List<Text>()
   for (letters, replacement) in @replacements { spelling = spelling.replace(letters, replacement) }
 

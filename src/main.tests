@@ -53,11 +53,75 @@ test "terms tries a rule file on some words" with scenarios {
   with_files(() => {
     expect sift("terms v1 EN The tax-forms") == "The: (ignored)\ntax-forms: tax form\n"
     expect run_command("terms v1 e_n a") == refused(`"e_n" isn't a language tag`)
-    expect run_command("terms bad en a")
-      == refused("bad:2: expected replace, join, word, split, ignore, keep, ending or min-stem")
+    expect run_command("terms bad en a") == refused(
+      "bad:2: expected break, replace, join, word, split, ignore, keep, ending or min-stem"
+    )
     expect run_command("terms missing en a")
       == CommandResult { exit_code: 3, stderr: "sift: \"missing\": no such file or folder\n" }
     expect run_command("terms v1 en").exit_code == 2
+  })
+}
+
+test "terms cuts words at the breaks that their language lists" with scenarios {
+  with_files(() => {
+    write_file(
+      "marks",
+      "# Marks\r\n[en]\r\nbreak ™ ¹\r\nbreak ²\r\njoin - #\r\nreplace # = sharp\r\n"
+        + "ending s\r\n[es]\r\nbreak ₂\r\n",
+    )
+    words = "SNAP™ benefits¹ $500² forms¹,²rents ¹ e-mail e-¹mail apartment 21 CO₂ C#"
+    expect sift("terms marks en '{words}'") == """
+      SNAP™: snap
+      benefits¹: benefit
+      $500²: 500
+      forms¹,²rents: form rent
+      ¹: (ignored)
+      e-mail: e-mail
+      e-¹mail: e mail
+      apartment: apartment
+      21: 21
+      CO₂: co2
+      C#: csharp
+
+      """
+  })
+}
+
+const footnoted_guidance = """
+  \{"id":"snap","language":"en","title":"Food","text":"SNAP™ benefits¹"}
+  \{"id":"rent help","language":"en","title":"Rent","text":"Up to $500² for an apartment"}
+  """
+
+fn with_footnoted_store(scene: fn()) {
+  with_files(() => {
+    write_file("first", "[en]\nbreak ™ ¹\nending s\n")
+    expect sift("init s first") == "made a store with rules v1\n"
+    expect sift("add s -", footnoted_guidance) == "indexed 2 documents with rules v1\n"
+    scene()
+  })
+}
+
+test "a footnote mark that's a break hides no word of a text or a query" with scenarios {
+  with_footnoted_store(() => {
+    expect sift("search s {each("snap benefits", "snap¹ benefits™")}")
+      == "1.658  snap  en  rules v1  Food\n1 result\n"
+    expect found("snap¹food") == "snap" and found("snap¹rent --any") == ""
+  })
+}
+
+test "adding or removing a break reindexes just the documents whose words it changes"
+    with scenarios {
+  left = "left to do: 1 document to reindex, 1 stale segment to clear\n"
+  with_footnoted_store(() => {
+    write_file("second", "[en]\nbreak ™ ¹ ²\nending s\n")
+    expect sift("preview s second")
+      == "en  $500²  5002 -> 500  1 document\nif this were published, {left}"
+
+    for (file, term, former_term) in [("second", "500", "5002"), ("first", "5002", "500")] {
+      expect sift("publish s {file}").ends_with(left)
+      expect sift("reindex s").starts_with("reindexed 1 document\n")
+      expect found(term) == "rent" and found(former_term) == ""
+    }
   })
 }
 

@@ -16,10 +16,11 @@ pub fn Rules.terms(self, language: Language, word: Str) -> List<Text> {
 pub table Mistake   | message: Str {
   bad_heading       | "expected language tags in brackets, as in [en] or [pt pt-br]"
   no_heading        | "a rule has to come after a heading such as [en]"
-  unknown_rule      | "expected replace, join, word, split, ignore, keep, ending or min-stem"
+  unknown_rule      | "expected break, replace, join, word, split, ignore, keep, ending or min-stem"
   no_words          | "this rule needs at least one word"
   invisible_word    | "a word has only invisible characters"
   unexpected_equals | "this rule takes no ="
+  bad_break         | "expected single visible characters, as in: break ™ ¹ ²"
   bad_replace       | "expected: replace LETTERS... = [LETTERS]"
   bad_join          | "expected single signs, as in: join - '"
   bad_split         | "expected: split WORD = PART..."
@@ -71,9 +72,12 @@ fn parse_rule(line: Str) -> Rule {
   words_end = equals else fields.size
   if words_end < 2 { fail Mistake.no_words }
 
+  // A break is taken as it's written, since normalizing would turn ² into any other 2.
+  keyword = fields[0]
+  written = fields[1..words_end]
   Rule {
-    keyword: fields[0],
-    words: normalize_all(fields[1..words_end]),
+    keyword,
+    words: if keyword == "break" { written.map(word => "{word}") } else { normalize_all(written) },
     results: equals.map(at => normalize_all(fields[at + 1..])),
   }
 }
@@ -86,6 +90,11 @@ fn normalize_all(fields: [Str]) -> List<Text> {
 
 fn add_rule(edit table: Table, rule: Rule) {
   match rule.keyword {
+    "break" => for word in rule.only_words() {
+      [character] = word.char_list() else fail Mistake.bad_break
+      if not is_visible(character) { fail Mistake.bad_break }
+      table.breaks.add(character)
+    }
     "replace" => {
       if rule.results is none { fail Mistake.bad_replace }
       replacement = rule.replacement() else fail Mistake.bad_replace
@@ -119,6 +128,14 @@ fn add_rule(edit table: Table, rule: Rule) {
     }
     else => fail Mistake.unknown_rule
   }
+}
+
+// Some format characters are visible, such as the Arabic footnote marker. Those that lay out
+// annotations and hieroglyphs aren't, though Unicode doesn't call them ignorable.
+fn is_visible(c: Char) -> Bool {
+  unicode.category(c) != :control
+    and not unicode.is_default_ignorable(c)
+    and c is not '\u{FFF9}'..='\u{FFFB}' | '\u{13430}'..='\u{1343F}'
 }
 
 fn Rule.only_words(self) -> [Text] {

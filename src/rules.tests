@@ -1,3 +1,5 @@
+import ./samples { SampleRule, SampleWord, rules_of, source_of }
+
 const source = """
   # A comment, and then a blank line.
 
@@ -35,6 +37,65 @@ test "a file from Windows is read too" {
   expect parse("\u{FEFF}[en]\r\nending s\r\n").terms("en", "forms") == ["form"]
 }
 
+test "a break is taken as it's written" {
+  (item, word, expected) = each(
+    ("²", "1²2₂", "1 22"),
+    ("X", "aXbxc", "a bxc"),
+    ("１", "a１b1", "a b1"),
+    ("é", "aébe\u{301}", "a bé"),
+    ("\u{301}", "a\u{301}bá", "a bá"),
+    ("\u{602}", "a\u{602}b", "a b"),
+    ("\u{F02A}", "a\u{F02A}b", "a b"),
+    ("🅪", "a🅪bmc", "a bmc"),
+  )
+
+  expect parse("[en]\nbreak {item}").terms("en", word).join(" ") == expected
+}
+
+test "a break is one visible character" {
+  item = each(
+    "tm",
+    "¹²",
+    "e\u{301}",
+    "™\u{FE0F}",
+    "\u{1}",
+    "\u{9B}",
+    "\u{AD}",
+    "\u{200B}",
+    "\u{200E}",
+    "\u{3164}",
+    "\u{FFF9}",
+    "\u{13430}",
+  )
+  expect parse("[en]\nbreak ™ {item}") fails InvalidRule { line_number: 2, mistake: :bad_break }
+}
+
+test "no rule reaches across a break, and each part gets them all" {
+  (rule, word, expected) = each(
+    ("replace ab = x", "ab¹a¹b", "x a b"),
+    ("replace 1 = x", "a¹b1", "a bx"),
+    ("join -", "a-b¹-c-¹d", "a-b c d"),
+    ("join †", "a†b", "a b"),
+    ("word 住房", "住¹房住房", "住 房 住房"),
+    ("split ab = x y", "a¹b¹ab", "a b x y"),
+    ("ignore the", "the¹th¹e", "th e"),
+    ("ending s", "¹forms¹¹gas¹rents¹", "form gas rent"),
+  )
+
+  expect parse("[en]\n{rule}\nbreak ¹ †").terms("en", word).join(" ") == expected
+}
+
+test "a word that's cut has the terms of its parts, in order" (
+  lines: List<SampleRule>,
+  parts: List<SampleWord>,
+) {
+  unbroken = rules_of(lines)
+  broken = parse("[en]\nbreak ³\n{source_of(lines)}")
+  word = parts.map(part => part.text).join("³")
+  expect broken.terms("en", word) == parts.flat_map(part => unbroken.terms("en", part.text))
+  expect broken.terms("es", word) == unbroken.terms("es", word)
+}
+
 test "a mistake is reported with its line" {
   (line, expected) = each(
     ("[en", Mistake.bad_heading),
@@ -45,6 +106,10 @@ test "a mistake is reported with its line" {
     ("= a", Mistake.no_words),
     ("replace \u{AD} = a", Mistake.invisible_word),
     ("ignore a = b", Mistake.unexpected_equals),
+    ("break", Mistake.no_words),
+    ("break =", Mistake.no_words),
+    ("break ™ =", Mistake.unexpected_equals),
+    ("break ™ = tm", Mistake.unexpected_equals),
     ("replace a b", Mistake.bad_replace),
     ("join --", Mistake.bad_join),
     ("split ab =", Mistake.bad_split),
@@ -67,7 +132,7 @@ expect parse("[en]\nsplit ab = a b\nsplit ab = b a") fails InvalidRule {
 }
 
 test "no line makes the parser panic" (words: List<Text>, sample: Text) {
-  keyword = each("replace", "join", "word", "split", "ending", "min-stem", "[")
+  keyword = each("break", "replace", "join", "word", "split", "ending", "min-stem", "[")
   rules = parse("[en]\n{keyword} {words.join(" ")}") catch InvalidRule { .. } { return }
   expect not rules.terms("en", sample).has("")
 }

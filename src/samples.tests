@@ -12,6 +12,7 @@ pub table SampleWord | text: Str {
   the                | "The"
   form               | "form"
   forms              | "forms,"
+  footnoted          | "forms¹"
   mail               | "mail"
   email              | "e-mail"
   child              | "child"
@@ -30,6 +31,7 @@ pub table SampleRule | lines: Str {
   plurals            | "[en]\nending s"
   spanish_plurals    | "[es]\nending s"
   keep_forms         | "[en]\nkeep forms"
+  footnotes          | "[en]\nbreak ¹"
   hyphens            | "[en es]\njoin -"
   compound           | "[en]\nsplit childcare = child care"
   dictionary         | "[en es]\nword 住房"
