@@ -387,6 +387,26 @@ test "a request with a mistake in it changes nothing" with scenarios {
   })
 }
 
+// Every command that takes a rule file has to refuse this one, and change nothing.
+fn expect_rules_refused(source: Str, line_number: Int, message: Str) {
+  with_store(() => {
+    write_file("draft", source)
+    for command in ["init t draft", "preview s draft", "publish s draft", "terms draft en forms"] {
+      expect run_command(command) == refused("draft:{line_number}: {message}")
+    }
+
+    expect sift("rules s") == first_rules and read_file_bytes("t/catalog") is none
+  })
+}
+
+test "a comment after a rule is refused" with scenarios {
+  expect_rules_refused(
+    "[en]\nending s\nignore the  # common words\n",
+    3,
+    "a comment needs a line of its own",
+  )
+}
+
 test "init doesn't overwrite a rule file that's kept as rules/1" with scenarios {
   with_files(() => {
     write_file("office/rules/1", second_rules)
