@@ -1,4 +1,4 @@
-import ./samples { SampleRule, SampleWord, rules_of, source_of }
+import ./samples { SampleRule, SampleWord, rules_of, source_of, text_of }
 
 const source = """
   # A comment, and then a blank line.
@@ -35,6 +35,25 @@ test "each language has its own table" {
 
 test "a file from Windows is read too" {
   expect parse("\u{FEFF}[en]\r\nending s\r\n").terms("en", "forms") == ["form"]
+}
+
+// A comment has a word in it here, since `join - #` lists a sign.
+test "a comment changes no rule: on its own line it's skipped, and after another it's refused" (
+  rules: List<SampleRule>,
+  remark: List<SampleWord>,
+) {
+  comment = "{each(" # ", "\t#", "\u{A0}## ")}see {text_of(remark)}"
+  plain = source_of(rules)
+  lines = plain.lines().map(line => "{line}")
+  for at, line in lines {
+    var commented = copy lines
+    commented[at] = "{line}\n{comment}"
+    expect parse(commented.join("\n")).tables == parse(plain).tables
+
+    commented[at] = line + comment
+    expect parse(commented.join("\n")) fails InvalidRule { line_number, .. }
+      and line_number == at + 1
+  }
 }
 
 test "a break is taken as it's written" {
