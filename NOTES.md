@@ -40,8 +40,10 @@ None.
 - Titles are searched like the text. Scores are BM25, over the current documents of the same
   language, and ties go by id.
 - A heading may be repeated. Two results for one ending or compound are refused. The last `min-stem` wins.
-- Publishing the latest rule file again does nothing. Any other text makes a new version, even in
-  the middle of a reindex, and the remaining work is worked out afresh.
+- `break #` is refused as a comment. Only a `#` that's written first in a word counts, and not what
+  folds to one, such as `＃`.
+- Publishing the latest rule file again does nothing, though it's checked like a new one. Any other
+  text makes a new version, even in the middle of a reindex, and the remaining work is worked out afresh.
 - New documents always get the latest rules. Nothing is reindexed or merged until it's asked for.
 - Writers take turns. A search doesn't wait for them.
 - A removed document's text stays on disk until its segment is vacated, by `reindex` or `compact`. If

@@ -72,6 +72,13 @@ up. The line above lets `snap` find "SNAP™" and `500` find "$500²", and leave
 alone. Each part of a word is folded and goes through the other rules by itself, so no `replace`, `join`
 or `word` reaches across the cut.
 
+`init`, `preview`, `publish` and `terms` refuse a file that has a mistake, and name the first bad line.
+That includes:
+- A comment after a rule. No word of a rule may begin with `#`, unless `join` lists it or `replace`
+  looks for it, as in `join #` or `replace # = sharp`.
+
+A version that's already in a store keeps the meaning that it had, even if its file would now be refused.
+
 ## What's proved, and what's tested
 
 The proofs compare the index with the documents' own texts, as src/model.stet reads them. They're

@@ -35,6 +35,9 @@ claim before Store.remove_unused_files(cleaned) inside store.change {
       and any store.load(_) returned loaded { identical(loaded.catalog, cleaned.catalog) })
 }
 
+// Only a version that's already in a store is let off the checks on a new rule file.
+claim never uses rules.parse_saved except [Store.rules]
+
 claim never uses io.save except [Store.save_catalog, Store.save_rules, Store.save_segment]
 claim never uses io.remove except [Store.remove_segment_file]
 claim never uses Store.remove_segment_file except [Store.remove_unused_files]

@@ -17,6 +17,7 @@ pub table Mistake   | message: Str {
   bad_heading       | "expected language tags in brackets, as in [en] or [pt pt-br]"
   no_heading        | "a rule has to come after a heading such as [en]"
   unknown_rule      | "expected break, replace, join, word, split, ignore, keep, ending or min-stem"
+  trailing_comment  | "a comment needs a line of its own"
   no_words          | "this rule needs at least one word"
   invisible_word    | "a word has only invisible characters"
   unexpected_equals | "this rule takes no ="
@@ -31,13 +32,21 @@ pub table Mistake   | message: Str {
 
 pub data InvalidRule { line_number: Int, mistake: Mistake }
 
-pub fn parse(source: Str) -> Rules {
+pub fn parse(source: Str) -> Rules { parse_lines(source, :draft) }
+
+// Earlier builds saved files that `parse` refuses. Those have to keep the meaning that they had,
+// since segments were built by it.
+pub fn parse_saved(source: Str) -> Rules { parse_lines(source, :saved) }
+
+type Origin = draft | saved
+
+fn parse_lines(source: Str, origin: Origin) -> Rules {
   var rules = Rules { source }, languages = List<Language>()
   for index, untrimmed in source.trim_prefix("\u{FEFF}").lines() {
     line = unicode.trim(untrimmed)
     if line.is_empty() or line.starts_with("#") { continue }
 
-    rules.add_line(line, edit languages) catch mistake {
+    rules.add_line(line, origin, edit languages) catch mistake {
       fail InvalidRule { line_number: index + 1, mistake }
     }
   }
@@ -46,15 +55,24 @@ pub fn parse(source: Str) -> Rules {
 }
 
 // `languages` are those of the latest heading.
-fn Rules.add_line(edit self, line: Str, edit languages: List<Language>) {
+fn Rules.add_line(edit self, line: Str, origin: Origin, edit languages: List<Language>) {
   if line.starts_with("[") {
     languages = parse_heading(line)
     return
   }
 
   if languages.is_empty() { fail Mistake.no_heading }
+  if origin is :draft and has_comment(line) { fail Mistake.trailing_comment }
   rule = parse_rule(line)
   for tag in languages { add_rule(edit @tables.get_or_insert(tag, Table {}), rule) }
+}
+
+// A word that begins with # is taken for a comment, unless `join` lists it or `replace` looks for
+// it.
+fn has_comment(line: Str) -> Bool {
+  fields = unicode.words(line)
+  start = if fields is ["join" | "replace", ..] { fields.find("=") else fields.size } else { 0 }
+  fields[start..].any(field => field.starts_with("#"))
 }
 
 fn parse_heading(line: Str) -> List<Language> {

@@ -56,6 +56,28 @@ test "a comment changes no rule: on its own line it's skipped, and after another
   }
 }
 
+test "no word of a rule begins with #" {
+  line = each(
+    "ignore #",
+    "ignore #a b",
+    "keep a # b = c",
+    "word 住 #",
+    "break #",
+    "break ™ # a",
+    "split ab = a #b",
+    "ending s = #",
+    "min-stem 3 # a",
+    "replace a = #",
+    "replace # = a # b",
+  )
+  expect parse("[en]\n{line}") fails InvalidRule { line_number: 2, mistake: :trailing_comment }
+}
+
+test "a # may be listed by join, looked for by replace, or inside a word" {
+  rules = parse("[en]\njoin # -\nreplace #1 #2 = top\nignore a#b")
+  expect rules.terms("en", "#2,a#b,c#d") == ["top", "c#d"]
+}
+
 test "a break is taken as it's written" {
   (item, word, expected) = each(
     ("²", "1²2₂", "1 22"),

@@ -150,7 +150,7 @@ fn Store.save_rules(self, version: Version, published: Rules) {
 pub fn Store.rules(self, version: Version) -> Rules {
   path = @rules_path(version)
   source = block.decode<Text>(io.read(path), path.display())
-  rules.parse(source) catch InvalidRule { .. } { fail Damaged { file: path.display() } }
+  rules.parse_saved(source) catch InvalidRule { .. } { fail Damaged { file: path.display() } }
 }
 
 pub fn Store.open_segment(self, number: SegmentNumber) -> SegmentFile {
