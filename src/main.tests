@@ -407,6 +407,14 @@ test "a comment after a rule is refused" with scenarios {
   )
 }
 
+test "a rule file whose lines end in a lone carriage return is refused" with scenarios {
+  expect_rules_refused(
+    "# Our rules\r[en]\rending s\r",
+    1,
+    "a carriage return needs a line feed after it",
+  )
+}
+
 test "init doesn't overwrite a rule file that's kept as rules/1" with scenarios {
   with_files(() => {
     write_file("office/rules/1", second_rules)
