@@ -37,6 +37,30 @@ test "a file from Windows is read too" {
   expect parse("\u{FEFF}[en]\r\nending s\r\n").terms("en", "forms") == ["form"]
 }
 
+table LineEnd     | text: Str {
+  unix            | "\n"
+  windows         | "\r\n"
+  old_mac         | "\r"
+  converted_twice | "\r\r\n"
+  padded          | "\r \n"
+}
+
+test "however its lines end, a file has all its rules or is refused at the first bad end" (
+  rules: List<(SampleRule, [LineEnd; 3])>,
+) {
+  var written = "", ends = List<LineEnd>()
+  for (rule, own_ends) in rules {
+    for at, line in "# A comment\n{rule.lines}".lines() { written.add(line + own_ends[at].text) }
+    ends.extend(own_ends)
+  }
+
+  if ends.find_where(end => end is not :unix | :windows) is some(at) {
+    expect parse(written) fails InvalidRule { line_number, .. } and line_number == at + 1
+  } else {
+    expect parse(written).tables == rules_of(rules.map(((rule, _)) => rule)).tables
+  }
+}
+
 // A comment has a word in it here, since `join - #` lists a sign.
 test "a comment changes no rule: on its own line it's skipped, and after another it's refused" (
   rules: List<SampleRule>,
