@@ -76,6 +76,7 @@ or `word` reaches across the cut.
 That includes:
 - A comment after a rule. No word of a rule may begin with `#`, unless `join` lists it or `replace`
   looks for it, as in `join #` or `replace # = sharp`.
+- A carriage return that no line feed follows, even in a comment. Lines are counted by line feeds.
 
 A version that's already in a store keeps the meaning that it had, even if its file would now be refused.
 

@@ -14,6 +14,7 @@ pub fn Rules.terms(self, language: Language, word: Str) -> List<Text> {
 }
 
 pub table Mistake   | message: Str {
+  lone_return       | "a carriage return needs a line feed after it"
   bad_heading       | "expected language tags in brackets, as in [en] or [pt pt-br]"
   no_heading        | "a rule has to come after a heading such as [en]"
   unknown_rule      | "expected break, replace, join, word, split, ignore, keep, ending or min-stem"
@@ -42,10 +43,7 @@ type Origin = draft | saved
 
 fn parse_lines(source: Str, origin: Origin) -> Rules {
   var rules = Rules { source }, languages = List<Language>()
-  for index, untrimmed in source.trim_prefix("\u{FEFF}").lines() {
-    line = unicode.trim(untrimmed)
-    if line.is_empty() or line.starts_with("#") { continue }
-
+  for index, line in source.trim_prefix("\u{FEFF}").lines() {
     rules.add_line(line, origin, edit languages) catch mistake {
       fail InvalidRule { line_number: index + 1, mistake }
     }
@@ -55,7 +53,12 @@ fn parse_lines(source: Str, origin: Origin) -> Rules {
 }
 
 // `languages` are those of the latest heading.
-fn Rules.add_line(edit self, line: Str, origin: Origin, edit languages: List<Language>) {
+fn Rules.add_line(edit self, untrimmed: Str, origin: Origin, edit languages: List<Language>) {
+  if origin is :draft and untrimmed.has('\r') { fail Mistake.lone_return }
+
+  line = unicode.trim(untrimmed)
+  if line.is_empty() or line.starts_with("#") { return }
+
   if line.starts_with("[") {
     languages = parse_heading(line)
     return

@@ -163,6 +163,8 @@ test "a word that's cut has the terms of its parts, in order" (
 
 test "a mistake is reported with its line" {
   (line, expected) = each(
+    ("\r", Mistake.lone_return),
+    ("ignore a\r", Mistake.lone_return),
     ("[en", Mistake.bad_heading),
     ("[]", Mistake.bad_heading),
     ("[en,es]", Mistake.bad_heading),
@@ -187,6 +189,19 @@ test "a mistake is reported with its line" {
 
   expect parse("[en]\nending s\n{line}") fails InvalidRule { line_number: 3, mistake }
     and mistake == expected
+}
+
+test "the first bad line is reported, whatever is wrong with it and with later ones" {
+  mistakes = [
+    ("# a\rb", Mistake.lone_return),
+    ("ignore a # b", Mistake.trailing_comment),
+    ("strip s", Mistake.unknown_rule),
+  ]
+  (first, expected) = each(mistakes)
+  expect parse("[en]\r\n{first}\r\n{each(mistakes).0}") fails InvalidRule {
+    line_number: 2,
+    mistake,
+  } and mistake == expected
 }
 
 expect parse("ignore the") fails InvalidRule { line_number: 1, mistake: :no_heading }
