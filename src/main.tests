@@ -415,6 +415,23 @@ test "a rule file whose lines end in a lone carriage return is refused" with sce
   )
 }
 
+test "a correction whose id has a stray space is refused, with the rest of its input"
+    with scenarios {
+  with_footnoted_store(() => {
+    write_file(
+      "correction",
+      """
+        \{"id":"care","language":"en","text":"Child care"}
+        \{"id":"snap ","language":"en","title":"Food","text":"New SNAP benefits"}
+        """,
+    )
+    expect run_command("add s correction")
+      == refused("correction:2: an id can't begin or end with whitespace")
+    expect sift("list s") == "rent help  en  rules v1\nsnap       en  rules v1\n"
+    expect sift("search s snap benefits") == "1.658  snap  en  rules v1  Food\n1 result\n"
+  })
+}
+
 test "init doesn't overwrite a rule file that's kept as rules/1" with scenarios {
   with_files(() => {
     write_file("office/rules/1", second_rules)
