@@ -1,6 +1,7 @@
 // These tests run the real main on a simulated machine.
 import sim
 import tasks
+import unicode
 import server/scenarios {
   CommandResult, check_all_or_nothing, check_concurrent, read_file, read_file_bytes, run_command,
   write_file,
@@ -429,6 +430,27 @@ test "a correction whose id has a stray space is refused, with the rest of its i
       == refused("correction:2: an id can't begin or end with whitespace")
     expect sift("list s") == "rent help  en  rules v1\nsnap       en  rules v1\n"
     expect sift("search s snap benefits") == "1.658  snap  en  rules v1  Food\n1 result\n"
+  })
+}
+
+const spaces_and_format_characters: List<Char> = List
+  .filled_by(0x10000, code => code)
+  .filter_map(code => Char.of(u32(code)))
+  .filter(c => unicode.category(c) is :space_separator | :format)
+
+test "add takes just the ids that can be read back from list's table" with scenarios {
+  c = each(spaces_and_format_characters)
+  with_files(() => {
+    _ = sift("init s v1")
+    for id in ["{c}snap", "sn{c}ap", "snap{c}"] {
+      reads_back = unicode.trim(unicode.format_table([[id]], [])) == id
+      outcome = run_command("add s -", input: food.replace("food", id))
+      expect outcome.exit_code == if reads_back { 0 } else { 1 }
+
+      listed =
+        sift("list s").lines().map(line => "{unicode.trim(line.trim_suffix("en  rules v1"))}")
+      expect listed.has(id) == reads_back and not listed.has("snap")
+    }
   })
 }
 
