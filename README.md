@@ -43,7 +43,10 @@ change, `compact` merges small segments, and `verify` compares the store with a 
 takes `--any`, `--language`, `--limit` and `--explain`. Commands may run at the same time, and a
 reindex may be stopped and started again at any point.
 
-A document is a line of JSON with an `id`, a `language`, a `text` and, optionally, a `title`.
+A document is a line of JSON with an `id`, a `language`, a `text` and, optionally, a `title`. `add`
+refuses an id that begins or ends with whitespace, a no-break space included, or has a direction mark
+anywhere (U+061C, U+200E, U+200F, U+202A to U+202E, U+2066 to U+2069). A document that's already stored
+under such an id can still be found, shown and removed.
 
 The exit code is 1 for a refused request, 2 for a wrong command line, 3 for a file that can't be
 read or written, and 4 for a damaged store.

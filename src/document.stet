@@ -1,6 +1,7 @@
 // A piece of guidance, in one language.
 import bytes { Bytes }
 import json { Json }
+import unicode
 import ./language { Language }
 
 // An id is unique in the whole store, so each translation has its own.
@@ -16,9 +17,25 @@ pub data InvalidDocument { reason: Text }
 
 pub fn Document.from_json(line: [u8]) -> Document {
   given = json.decode_strict<DocumentJson>(line) catch e { fail InvalidDocument { reason: "{e}" } }
+  check_new_id(given.id)
   tag = language.parse(given.language)
     else fail InvalidDocument { reason: "\"{given.language}\" isn't a language tag" }
   Document { id: given.id, language: tag, title: given.title, text: given.text }
+}
+
+// These would make two ids look alike. DocumentId allows them, since earlier builds saved such ids.
+fn check_new_id(id: DocumentId) {
+  if unicode.trim(id) != id {
+    fail InvalidDocument { reason: "an id can't begin or end with whitespace" }
+  }
+
+  if id.chars.any(c => is_direction_mark(c)) {
+    fail InvalidDocument { reason: "an id can't have a direction mark" }
+  }
+}
+
+fn is_direction_mark(c: Char) -> Bool {
+  c is '\u{61C}' | '\u{200E}' | '\u{200F}' | '\u{202A}'..='\u{202E}' | '\u{2066}'..='\u{2069}'
 }
 
 // JSON allows some characters that a terminal would act on, so those are escaped too.
@@ -64,5 +81,8 @@ test "its JSON is safe to print, whichever characters it has" {
 
   document = Document { id: "a\u{202E}", language: "en", title: text, text }
   expect not document.to_json().chars.any(c => c.is_unsafe_to_print())
-  expect Document.from_json(document.to_json()) == document
+  expect json.decode_strict<DocumentJson>(document.to_json()).id == document.id
+
+  addable = Document { ..document, id: "a\u{2028}b" }
+  expect Document.from_json(addable.to_json()) == addable
 }

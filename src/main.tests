@@ -448,7 +448,7 @@ test "add takes just the ids that can be read back from list's table" with scena
       expect outcome.exit_code == if reads_back { 0 } else { 1 }
 
       listed =
-        sift("list s").lines().map(line => "{unicode.trim(line.trim_suffix("en  rules v1"))}")
+        sift("list s").split('\n').map(line => "{unicode.trim(line.trim_suffix("en  rules v1"))}")
       expect listed.has(id) == reads_back and not listed.has("snap")
     }
   })
@@ -611,11 +611,28 @@ test "a saved store still works, though its rule files and ids have mistakes" wi
   replay(lenient_store, lenient_session)
 }
 
-fn replay(store_files: [(Str, [u8])], session: [u8]) {
+test "add refuses an id that looks like another, even if the store has it" with scenarios {
+  (id, message) = each(
+    ("snap ", "an id can't begin or end with whitespace"),
+    ("\u{A0}rent", "an id can't begin or end with whitespace"),
+    ("ca\u{200E}re", "an id can't have a direction mark"),
+  )
+
+  with_saved_store(lenient_store, () => {
+    expect run_command("add s -", input: sift("show s '{id}'")) == refused("-:1: {message}")
+  })
+}
+
+fn with_saved_store(store_files: [(Str, [u8])], scene: fn()) {
   with_files(() => {
     _ = sift("init s v1")  // This makes the empty folder, which git doesn't keep.
     for (name, contents) in store_files { write_file("s/{name}", contents) }
+    scene()
+  })
+}
 
+fn replay(store_files: [(Str, [u8])], session: [u8]) {
+  with_saved_store(store_files, () => {
     for exchange in session.utf8_lossy().trim_prefix("$ ").split_text("$ ") {
       (command, printed) = exchange.cut('\n')
       expect printed == sift(command)
