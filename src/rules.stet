@@ -65,17 +65,8 @@ fn Rules.add_line(edit self, untrimmed: Str, origin: Origin, edit languages: Lis
   }
 
   if languages.is_empty() { fail Mistake.no_heading }
-  if origin is :draft and has_comment(line) { fail Mistake.trailing_comment }
-  rule = parse_rule(line)
+  rule = parse_rule(line, origin)
   for tag in languages { add_rule(edit @tables.get_or_insert(tag, Table {}), rule) }
-}
-
-// A word that begins with # is taken for a comment, unless `join` lists it or `replace` looks for
-// it.
-fn has_comment(line: Str) -> Bool {
-  fields = unicode.words(line)
-  start = if fields is ["join" | "replace", ..] { fields.find("=") else fields.size } else { 0 }
-  fields[start..].any(field => field.starts_with("#"))
 }
 
 fn parse_heading(line: Str) -> List<Language> {
@@ -87,8 +78,10 @@ fn parse_heading(line: Str) -> List<Language> {
 // A line of the form `KEYWORD WORD... [= RESULT...]`.
 type Rule { keyword: Text, words: List<Text>, results: List<Text>? }
 
-fn parse_rule(line: Str) -> Rule {
+fn parse_rule(line: Str, origin: Origin) -> Rule {
   fields = unicode.words(line)
+  if origin is :draft and has_comment(fields) { fail Mistake.trailing_comment }
+
   equals = fields.find("=")
   words_end = equals else fields.size
   if words_end < 2 { fail Mistake.no_words }
@@ -101,6 +94,12 @@ fn parse_rule(line: Str) -> Rule {
     words: if keyword == "break" { written.map(word => "{word}") } else { normalize_all(written) },
     results: equals.map(at => normalize_all(fields[at + 1..])),
   }
+}
+
+// A word that begins with # starts a comment, unless `join` lists it or `replace` looks for it.
+fn has_comment(fields: [Str]) -> Bool {
+  start = if fields is ["join" | "replace", ..] { fields.find("=") else fields.size } else { 0 }
+  fields[start..].any(field => field.starts_with("#"))
 }
 
 fn normalize_all(fields: [Str]) -> List<Text> {
