@@ -1,7 +1,13 @@
 # Notes
 
 ## Open questions
-None.
+- **Should `add` refuse other ids that look alike?** It accepts a zero-width space, a soft hyphen or
+  U+FEFF in an id, and an accent that's typed either way. A correction under such an id leaves the old
+  guidance in place.
+- **Should `list` mark a stored id that `add` would now refuse?** It doesn't, since a saved store answers
+  as it did. But `show` and `remove` need the exact id, and `list` hides or replaces its stray characters.
+- **Should a full-width `＃` count as a comment, and U+2028 or U+0085 as a bad line end?** They don't. So
+  `ignore the ＃ common` ignores "common", and lines that end in those count as one line.
 
 ## Rules that must always hold
 1. Every current document is searchable exactly once, at every moment of a reindex. A replaced or
@@ -15,6 +21,7 @@ None.
 6. A crash or a full disk never loses a change that was confirmed, and never leaves half of one.
 7. A store that an earlier build saved goes on answering as it did. It can still be given new rules,
    reindexed, compacted and verified, even if it holds a rule file or an id that would now be refused.
+   A version doesn't record the built-in folding and splitting (Unicode 17), so those stay as they are.
 
 ## Other rules
 - An original word is a run of characters between whitespace, exactly as it was written. No rule can
@@ -40,8 +47,8 @@ None.
 - Titles are searched like the text. Scores are BM25, over the current documents of the same
   language, and ties go by id.
 - A heading may be repeated. Two results for one ending or compound are refused. The last `min-stem` wins.
-- `break #` is refused as a comment. Only a `#` that's written first in a word counts, and not what
-  folds to one, such as `＃`.
+- `break #` is refused as a comment. A comment after `join` is read as more signs, and is refused if it
+  has a word that's longer than one.
 - Publishing the latest rule file again does nothing, though it's checked like a new one. Any other
   text makes a new version, even in the middle of a reindex, and the remaining work is worked out afresh.
 - New documents always get the latest rules. Nothing is reindexed or merged until it's asked for.

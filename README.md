@@ -117,8 +117,9 @@ terms, a document that matches has a length, and a score is a number.
 Only tested:
 - How a text or a query is cut into words, how rules turn a word into terms, and the BM25 formula. The
   claims call that same code. Generated histories compare the scores with a separate formula.
-- That segments, rules and the catalog read back, including finding a term in a segment's file. A
-  store that an earlier build saved, in test/saved, has to go on giving its answers.
+- That segments, rules and the catalog read back, including finding a term in a segment's file. The
+  stores that earlier builds saved, in test/saved, have to go on giving their answers.
+- Which rule files and ids are refused.
 - That `add`, `remove` and `publish` carry out just what was asked, that a valid command succeeds, and
   that `reindex` and `compact` come to an end.
 - That `init` overwrites no file of the user's, and that the cleanup frees the disk.
