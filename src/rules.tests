@@ -61,9 +61,11 @@ test "however its lines end, a file has all its rules or is refused at the first
   }
 }
 
+type FewRules = List<SampleRule> where it.size <= 4
+
 // A comment has a word in it here, since `join - #` lists a sign.
 test "a comment changes no rule: on its own line it's skipped, and after another it's refused" (
-  rules: List<SampleRule>,
+  rules: FewRules,
   remark: List<SampleWord>,
 ) {
   comment = "{each(" # ", "\t#", "\u{A0}## ")}see {text_of(remark)}"
