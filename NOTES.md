@@ -1,13 +1,7 @@
 # Notes
 
 ## Open questions
-- **Should `add` refuse other ids that look alike?** It accepts a zero-width space, a soft hyphen or
-  U+FEFF in an id, and an accent that's typed either way. A correction under such an id leaves the old
-  guidance in place.
-- **Should `list` mark a stored id that `add` would now refuse?** It doesn't, since a saved store answers
-  as it did. But `show` and `remove` need the exact id, and `list` hides or replaces its stray characters.
-- **Should a full-width `＃` count as a comment, and U+2028 or U+0085 as a bad line end?** They don't. So
-  `ignore the ＃ common` ignores "common", and lines that end in those count as one line.
+None.
 
 ## Rules that must always hold
 1. Every current document is searchable exactly once, at every moment of a reindex. A replaced or
@@ -22,14 +16,20 @@
 7. A store that an earlier build saved goes on answering as it did. It can still be given new rules,
    reindexed, compacted and verified, even if it holds a rule file or an id that would now be refused.
    A version doesn't record the built-in folding and splitting (Unicode 17), so those stay as they are.
+8. At every moment of a reindex, a phrase finds exactly the current documents that have it by their own
+   segment's rules, each once.
+9. Phrases ask nothing new of a store. One that was saved earlier answers them at once, and they add no
+   document to a reindex.
+10. A search with no phrase pays nothing for phrases. In a large store, a phrase with a rare word is
+    about as quick as its words unquoted.
 
 ## Other rules
 - An original word is a run of characters between whitespace, exactly as it was written. No rule can
   reach across whitespace.
 - The words of a replaced or removed document still count among its segment's original words. So a
   segment whose affected documents have moved out is repacked, and never just relabeled.
-- "As a fresh one would" covers the documents, their scores and their order. The version that a result
-  names is the store's latest, which in a fresh store has the number 1.
+- "As a fresh one would" covers the documents, their scores, their order and their passages. The version
+  that a result names is the store's latest, which in a fresh store has the number 1.
 - A word that `break` cuts is still one original word, whose terms are its parts', in order. So adding
   or removing a `break` reindexes just the documents whose words it changes.
 - An item of `break` is one code point, so a letter with a separate accent is refused. So are control
@@ -40,8 +40,12 @@
 - Language tags ignore case, and there's no fallback from `pt-br` to `pt`. A language with no table
   is only folded and split.
 - Accents count, unless a table replaces them. Full-width forms and invisible characters don't.
-- A document has a query's word if it has all of that word's terms, anywhere. There are no phrases.
-  The word counts as often as the rarest of those terms. Repeating it, spelled the same, adds nothing.
+- A document has an unquoted word if it has all of that word's terms, anywhere. The word counts as often
+  as the rarest of those terms. Repeating it, spelled the same, adds nothing.
+- A quote mark that stands alone opens or closes a phrase, and is no word of it. So `" child support "`
+  repeats `“child support”`, and `"` by itself is never closed.
+- A passage comes from the text alone, even if the result matched by its title. Its brackets and `…`
+  don't count toward the 20 and 40 characters, so it may end in the middle of a long phrase.
 - A word that a document's rules ignore isn't needed to find it. A query of only such words finds
   nothing.
 - Titles are searched like the text. Scores are BM25, over the current documents of the same

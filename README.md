@@ -134,6 +134,12 @@ Only tested:
   first.
 - The catalog has no checksum of each file, so a file from another copy of the store can go unnoticed.
   Copy or restore a store whole.
+- Ids can still look alike. `add` accepts a zero-width space, a soft hyphen or U+FEFF in one, and an
+  accent that's typed either way. A correction under such an id leaves the old guidance in place.
+- `list` doesn't mark a stored id that `add` would now refuse, and hides or replaces its stray
+  characters. `show` and `remove` need the exact id.
+- In a rule file, a full-width `＃` starts no comment, and U+2028 and U+0085 end no line. So
+  `ignore the ＃ common` ignores "common".
 
 ## Size
 
