@@ -1,0 +1,43 @@
+// Cuts a query into its clauses: the unquoted words, and the phrases in quotes.
+import ./analysis
+
+pub type Clause = word(Text) | phrase(List<Text>)
+
+pub data UnclosedPhrase {}
+
+// Returns the distinct clauses, in the order that they first come.
+pub fn parse(query: Str) -> List<Clause> {
+  var words = analysis.original_words(query), clauses = Set<Clause>(), at = 0
+  while at < words.size {
+    if (words[at].strip_prefix("\"") else words[at].strip_prefix("“")) is some(first) {
+      words[at] = first
+      size = close_phrase(edit words[at..])
+
+      // A mark that stood alone has left an empty word.
+      clauses.add(:phrase(words[at..at + size].filter(word => word != "").map(word => "{word}")))
+      at += size
+    } else {
+      clauses.add(:word(words[at]))
+      at += 1
+    }
+  }
+
+  clauses.into_list()
+}
+
+// Drops the first closing mark, and returns the number of words up to it.
+fn close_phrase(edit words: [Str]) -> Size {
+  for at, edit word in words {
+    word = word.strip_suffix("\"") else word.strip_suffix("”") else continue
+    return at + 1
+  }
+
+  fail UnclosedPhrase {}
+}
+
+pub fn Clause.spelling(self) -> Text {
+  match self {
+    :word(word) => word
+    :phrase(words) => "\"{words.join(" ")}\""
+  }
+}
