@@ -1,5 +1,8 @@
 // Cuts a query into its clauses: the unquoted words, and the phrases in quotes.
 import ./analysis
+import ./language { Language }
+import ./model { clause_terms }
+import ./rules { Rules }
 
 pub type Clause = word(Text) | phrase(List<Text>)
 
@@ -39,5 +42,33 @@ pub fn Clause.spelling(self) -> Text {
   match self {
     :word(word) => word
     :phrase(words) => "\"{words.join(" ")}\""
+  }
+}
+
+// The terms of each of a query's clauses, under one rule version and in one language.
+pub type Reading = List<List<Text>>
+
+pub spec fn is_reading(
+  reading: Reading,
+  clauses: [Clause],
+  tables: Rules,
+  language: Language,
+) -> Bool {
+  reading.size == clauses.size
+    and every at, wanted in clauses { reading[at] == clause_terms(tables, language, wanted) }
+}
+
+pub fn read_all(clauses: [Clause], tables: Rules, language: Language) -> Reading {
+  claim is_reading(result, clauses, tables, language)
+
+  clauses.map(wanted => wanted.terms(tables, language))
+}
+
+fn Clause.terms(self, tables: Rules, language: Language) -> List<Text> {
+  claim result == clause_terms(tables, language, self)
+
+  match self {
+    :word(word) => tables.terms(language, word)
+    :phrase(words) => words.flat_map(word => tables.terms(language, word))
   }
 }

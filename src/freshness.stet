@@ -41,17 +41,15 @@ pub proof fn finished_answers_as_fresh(
 
   claim are_alike(answer, fresh_answer)
 
-  words = answer.words
-  prove fresh_answer.words == words
   prove every matches: Matches, hits: List<Hit>, fresh_matches: Matches, fresh_hits: List<Hit> {
-    if are_matches(matches, kept.contents, kept.catalog, words, query.language)
-        and are_matches(fresh_matches, fresh.contents, fresh.catalog, words, query.language)
+    if are_matches(matches, kept.contents, kept.catalog, query.clauses, query.language)
+        and are_matches(fresh_matches, fresh.contents, fresh.catalog, query.clauses, query.language)
         and ranking.is_ranking(hits, kept.catalog, matches, query.need)
         and ranking.is_ranking(fresh_hits, fresh.catalog, fresh_matches, query.need) {
       identical(ranking.scores_of(hits), ranking.scores_of(fresh_hits))
     }
   } by {
-    matches_agree(kept, matches, fresh, fresh_matches, latest, words, query)
+    matches_agree(kept, matches, fresh, fresh_matches, latest, query)
     ranking.layout_is_ignored(
       hits, kept.catalog, matches, fresh_hits, fresh.catalog, fresh_matches, query.need,
     )
@@ -64,12 +62,11 @@ proof fn matches_agree(
   b: Snapshot,
   b_matches: Matches,
   latest: Rules,
-  words: [Text],
   query: Query,
 ) {
   require a.is_finished_with(latest), b.is_finished_with(latest), have_same_documents(a, b)
-  require are_matches(a_matches, a.contents, a.catalog, words, query.language)
-  require are_matches(b_matches, b.contents, b.catalog, words, query.language)
+  require are_matches(a_matches, a.contents, a.catalog, query.clauses, query.language)
+  require are_matches(b_matches, b.contents, b.catalog, query.clauses, query.language)
 
   claim ranking.have_same_evidence(a.catalog, a_matches, b.catalog, b_matches)
 

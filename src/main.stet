@@ -5,6 +5,7 @@ import io
 import system
 import ./backlog { Backlog, BatchSize }
 import ./block { Damaged }
+import ./clause { Clause, UnclosedPhrase }
 import ./contents { Contents }
 import ./document { Document, DocumentId }
 import ./language { Language }
@@ -59,7 +60,7 @@ type Command =
   | remove(store: cli.File, ids: Ids)  // remove documents
   | show(store: cli.File, id: DocumentId)  // print a document as JSON
   | list(store: cli.File)  // list the documents
-  | search(store: cli.File, words: Words, SearchOptions)  // find documents that have the words
+  | search(store: cli.File, words: Words, SearchOptions)  // find words, and "phrases in quotes"
   | preview(store: cli.File, rules: cli.File)  // show what a rule file would change
   | publish(store: cli.File, rules: cli.File)  // start a new rule version
   | reindex(store: cli.File, ReindexOptions)  // catch up with the latest rules, a step at a time
@@ -181,7 +182,7 @@ fn show(folder: Path, id: DocumentId) -> Text {
 
 fn find(folder: Path, text: Str, options: SearchOptions) -> Text {
   query = search.Query {
-    text,
+    clauses: parse_clauses(text),
     language: options.language.map(tag => parse_language(tag)),
     need: if options.any { :any_word } else { :every_word },
     limit: options.limit,
@@ -189,7 +190,7 @@ fn find(folder: Path, text: Str, options: SearchOptions) -> Text {
 
   answer = store.view(folder, opened => search.run(opened, query))
   if options.explain {
-    report.readings(answer) + report.results(answer)
+    report.readings(query.clauses, answer) + report.results(answer)
   } else {
     report.results(answer)
   }
@@ -243,6 +244,12 @@ fn no_such_document(id: DocumentId) -> Refusal {
 fn read_rules(file: cli.File) -> Rules {
   rules.parse(io.read_text(file.path())) catch InvalidRule { line_number, mistake } {
     fail Refusal { message: "{file.text()}:{line_number}: {mistake.message}" }
+  }
+}
+
+fn parse_clauses(text: Str) -> List<Clause> {
+  clause.parse(text) catch UnclosedPhrase {} {
+    fail Refusal { message: "a phrase needs a closing quote at the end of its last word" }
   }
 }
 

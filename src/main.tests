@@ -199,6 +199,83 @@ test "a word of several terms counts as often as the rarest of them" with scenar
   })
 }
 
+const phrase_guidance = """
+  \{"id":"support","language":"en","title":"Child support","text":"A parent who lives elsewhere may owe child support¹ each month until the child turns 18. Bring proof of your income to the office."}
+  \{"id":"housing","language":"en","title":"Housing for your child","text":"Support with rent, and support for each child. Send proof of income."}
+  \{"id":"tax","language":"en","title":"Tax","text":"Child-support payments are not income. Keep proof of your income."}
+  \{"id":"shanghai","language":"zh","title":"补贴","text":"申请住房补贴。 上海居民可以申请。"}
+  \{"id":"sea","language":"zh","title":"工伤","text":"海上工作人员可以申请。"}
+  """
+
+fn with_phrase_store(scene: fn()) {
+  with_files(() => {
+    write_file("first", "[en]\nbreak ¹\nending s\n")
+    expect sift("init s first") == "made a store with rules v1\n"
+    expect sift("add s -", phrase_guidance) == "indexed 5 documents with rules v1\n"
+    scene()
+  })
+}
+
+// Leaves that store in the middle of a reindex, in which just "support" has the new rules.
+fn start_ignoring_of_your() {
+  write_file("second", "[en]\nbreak ¹\nending s\nignore of your\n")
+  expect sift("publish s second")
+    == "published rules v2\nleft to do: 3 documents to reindex, 1 stale segment to clear\n"
+  expect sift("reindex s --batch 1 --steps 1")
+    == "reindexed 1 document\nleft to do: 2 documents to reindex, 1 stale segment to clear\n"
+}
+
+test "a phrase finds its terms only in a row" with scenarios {
+  with_phrase_store(() => {
+    expect sift(`search s '"child support"'`) == """
+      0.574  support  en  rules v1  Child support
+      0.544  tax      en  rules v1  Tax
+      2 results
+
+      """
+    expect found("“上海”") == "shanghai" and found("上海") == "sea shanghai"
+    expect found("“child support” rent") == ""
+    expect found("“child support” rent --any") == "housing support tax"
+  })
+}
+
+test "a phrase that's never closed is refused" with scenarios {
+  with_phrase_store(() => {
+    expect run_command(`search s 'rent "child support'`)
+      == refused("a phrase needs a closing quote at the end of its last word")
+  })
+}
+
+test "during a reindex, a phrase is read by each segment's own rules" with scenarios {
+  with_phrase_store(() => {
+    start_ignoring_of_your()
+    expect found("“proofs of income”") == "housing support"
+    _ = sift("reindex s")
+    expect found("“proofs of income”") == "housing support tax"
+  })
+}
+
+test "a phrase counts once for each start, in the title and in the text" with scenarios {
+  with_store(() => {
+    _ = sift(
+      "add s -",
+      `{"id":"new","language":"en","title":"Ha ha","text":"ha-ha\nthe — ha x x x"}`,
+    )
+    add_text("apart", "ha and ha")
+    expect sift("search s “ha ha”") == sift("search s x")
+  })
+}
+
+test "a phrase with no terms is ignored, and a repeated one adds nothing" with scenarios {
+  with_store(() => {
+    expect sift("search s “” “the ?”") == "0 results\n"
+    expect sift("search s “” “the ?” “rent” “rent”") == sift("search s rent")
+    expect sift("search s “rent” rent") == sift("search s Rent rent")
+    expect sift("search s “” '“ No \t forms”' --explain --language en")
+      .starts_with(`rules v1  en  "": (ignored)  "No forms": no form` + "\n")
+  })
+}
+
 test "after a rule change, each segment is searched by its own rules" with scenarios {
   with_store(() => {
     expect sift("publish s v2")
@@ -579,6 +656,7 @@ test "with a file from another store, a command succeeds or reports damage that 
     is_damaged = run_command("verify s").exit_code == 4
     for command in [
       "search s --any {text_of(SampleWord.all)}",
+      "search s --any {SampleWord.all.map(word => "“{word.text}”").join(" ")}",
       "show s d1",
       "preview s v2",
       "remove s d0",
@@ -600,6 +678,13 @@ const saved_session: [u8] = embed "../test/saved/session.txt"
 
 test "a store that an earlier build saved still answers as it did" with scenarios {
   replay(saved_store, saved_session)
+}
+
+test "a store that an earlier build saved answers phrases with no reindex" with scenarios {
+  with_saved_store(saved_store, () => {
+    expect found("“city news” “q112 q113” “住房” --any") == "news/en office/16 rent/zh"
+    expect found("“news city” “q112 q114” “房住” --any") == ""
+  })
 }
 
 // The same goes for this one. Its rule files have comments after rules and lone carriage returns,

@@ -1,6 +1,7 @@
 // Runs generated histories on a store, and on a model that has no index, segments or catalog.
 import system { FakeDisk }
 import ./backlog { Backlog }
+import ./clause
 import ./document { Document }
 import ./ranking { Hit, Need }
 import ./rules { Rules, Version }
@@ -53,6 +54,18 @@ fn frequency(document: Document, tables: Rules, word: Str) -> Int? {
   tables.terms(document.language, word).map(wanted => terms.count(term => term == wanted)).min()
 }
 
+// The same for a phrase. The terms are written out between spaces, and searched as text.
+fn phrase_frequency(document: Document, tables: Rules, words: [Text]) -> Int? {
+  texts: List<Text> = [words.join(" "), document.title, document.text]
+  spelled = texts.map(
+    text => text.words().list().flat_map(word => tables.terms(document.language, word)).join(" ")
+  )
+  if spelled[0].is_empty() { return none }
+
+  whole = " {spelled[1]} | {spelled[2]} "
+  List.filled_by(whole.size, at => Int(whole.bytes[at..].starts_with(" {spelled[0]} "))).sum()
+}
+
 // A document as the rules that it's read by see it.
 data Seen { document: Document, version: Version, length: Int, frequencies: List<Int?> }
 
@@ -71,11 +84,14 @@ fn bm25(seen: Seen, peers: [Seen]) -> F64 {
 }
 
 fn expected_hits(opened: Store, model: Model, query: Query) -> Map<DocumentId, Hit> {
-  words = Set.of(query.text.words().list()).keys()
   everything = model.documents.map((id, document) => {
     version = version_of(opened, id)
     tables = model.versions[version - 1]
-    frequencies = words.map(word => frequency(document, tables, word))
+    frequencies = query.clauses.map(wanted => match wanted {
+      :word(word) => frequency(document, tables, word)
+      :phrase(words) => phrase_frequency(document, tables, words)
+    })
+
     Seen { document, version, length: plain_terms(document, tables).size, frequencies }
   })
 
@@ -136,7 +152,13 @@ fn check_agrees(opened: Store, model: Model, queries: [Query]) {
 // Each sample word alone, and then the given words together, in all languages and in each.
 fn queries_with(words: [SampleWord], need: Need) -> List<Query> {
   texts = SampleWord.all.map(word => text_of([word])) + [text_of(words)]
-  queries = texts.map(text => Query { text, language: none, need, limit: Name.all.size })
+  queries = texts.map(text => Query {
+    clauses: clause.parse(text),
+    language: none,
+    need,
+    limit: Name.all.size,
+  })
+
   together = queries[queries.size - 1]
   queries + SampleLanguage.all.map(language => Query { ..together, language: language.tag })
 }
@@ -153,6 +175,22 @@ data History {
   documents: [SampleDocument; 4],
   second_rules: List<SampleRule>,
   events: List<Event>,
+}
+
+// The given words and each first document's opening as phrases: alone, and then beside each other
+// and unquoted words.
+fn History.phrase_queries(self, words: [SampleWord], need: Need) -> List<Query> {
+  openings = @documents.map(
+    sample => "\"{sample.title?.text else ""} {text_of(sample.words.first_items(2))}\""
+  )
+  given = "\"{text_of(words)}\""
+  texts = openings + [given, "{openings[0]} {text_of(words)} {given}"]
+  texts.map(text => Query {
+    clauses: clause.parse(text),
+    language: none,
+    need,
+    limit: Name.all.size,
+  })
 }
 
 fn History.play<E>(self, after_each: fn(Model) fails E) -> Model {
@@ -175,7 +213,7 @@ test "at every point, each document is found once, and scored by the rules that 
   words: [SampleWord; 2],
   need: Need,
 ) {
-  queries = queries_with(words, need)
+  queries = queries_with(words, need) + history.phrase_queries(words, need)
   _ = history.play(model => store.view("s", opened => check_agrees(opened, model, queries)))
 }
 
@@ -204,5 +242,7 @@ test "after the reported work, the index answers exactly as a fresh one" (
     "fresh",
     (edit opened) => opened.seal(segment.build(model.documents.values(), latest, 1)),
   )
-  for query in queries_with(words, need) { expect scores("s", query) == scores("fresh", query) }
+  for query in queries_with(words, need) + history.phrase_queries(words, need) {
+    expect scores("s", query) == scores("fresh", query)
+  }
 }

@@ -1,17 +1,17 @@
-// Counts a query's words in the documents of one segment, from its postings.
+// Counts a query's clauses in the documents of one segment. The postings settle an unquoted word,
+// and show which documents have to be read for a phrase.
+import ./clause { Clause, Reading }
 import ./contents { Contents }
 import ./language { Language }
-import ./model { word_counts, word_terms }
+import ./model { clause_counts }
+import ./phrase
 import ./ranking { Match, Matches }
 import ./rules { Rules }
 import ./segment { Segment, SegmentNumber, Slot, tally }
 import ./segment_file { SegmentFile, reads_back }
 import ./store { Store }
 
-// The terms of each of a query's words, under one rule version and in one language.
-pub type Reading = List<List<Text>>
-
-// A copy has a match only if it has one of the words.
+// A copy has a match only if it has one of the clauses.
 pub spec fn is_match(found: Match?, counts: [Int?]) -> Bool {
   if counts.any(count => count is some(n) and n > 0) {
     found is some(given) and given == counts
@@ -20,38 +20,31 @@ pub spec fn is_match(found: Match?, counts: [Int?]) -> Bool {
   }
 }
 
-pub fn read_words(words: [Text], tables: Rules, language: Language) -> Reading {
-  claim result.size == words.size
-    and every at, word in words { result[at] == word_terms(tables, language, word) }
-
-  words.map(word => tables.terms(language, word))
-}
-
 pub spec fn has_matches_of(
   matches: Matches,
   number: SegmentNumber,
   sealed: Segment,
   languages: Set<Language>,
   tables: Rules,
-  words: [Text],
+  clauses: [Clause],
 ) -> Bool {
   every slot, document in sealed.documents {
     found = matches.get((number, slot))
     if languages.has(document.language) {
-      is_match(found, word_counts(document, tables, words))
+      is_match(found, clause_counts(document, tables, clauses))
     } else {
       found is none
     }
   }
 }
 
-// Adds a match for each copy in this segment and these languages that has one of the words.
+// Adds a match for each copy in this segment and these languages that has one of the clauses.
 pub fn add_matches(
   store: Store,
   number: SegmentNumber,
   languages: Set<Language>,
   tables: Rules,
-  words: [Text],
+  clauses: [Clause],
   edit matches: Matches,
 ) {
   proved require every key, _ in matches { key.0 != number }
@@ -65,7 +58,7 @@ pub fn add_matches(
         and reads_back(contents)
         and contents.segments.get(number) is some(sealed)
         and sealed.is_index_by(tables) {
-      has_matches_of(matches, number, sealed, languages, tables, words)
+      has_matches_of(matches, number, sealed, languages, tables, clauses)
     }
   }
 
@@ -78,7 +71,7 @@ pub fn add_matches(
         every slot, document in sealed.documents {
           found = matches.get((number, slot))
           if languages.has(document.language) and not _rest.has(document.language) {
-            is_match(found, word_counts(document, tables, words))
+            is_match(found, clause_counts(document, tables, clauses))
           } else {
             found is none
           }
@@ -86,7 +79,7 @@ pub fn add_matches(
       }
     }
 
-    put_all(find(file, language, tables, words), number, edit matches)
+    put_all(find(file, language, tables, clauses), number, edit matches)
   }
 }
 
@@ -118,8 +111,13 @@ spec fn rarest(sealed: Segment, language: Language, terms: [Text], slot: Slot) -
   model.least(terms.map(term => tally(sealed.postings, :one_term(language, term), slot)))
 }
 
-// Returns the documents that have any of the words, whether or not they're still current.
-fn find(file: SegmentFile, language: Language, tables: Rules, words: [Text]) -> Map<Slot, Match> {
+// Returns the documents that have any of the clauses, whether or not they're still current.
+fn find(
+  file: SegmentFile,
+  language: Language,
+  tables: Rules,
+  clauses: [Clause],
+) -> Map<Slot, Match> {
   claim every contents: Contents {
     if succeeds
         and reads_back(contents)
@@ -127,7 +125,7 @@ fn find(file: SegmentFile, language: Language, tables: Rules, words: [Text]) -> 
         and sealed.is_index_by(tables) {
       every slot, document in sealed.documents {
         if document.language == language {
-          is_match(result.get(slot), word_counts(document, tables, words))
+          is_match(result.get(slot), clause_counts(document, tables, clauses))
         } else {
           not result.has(slot)
         }
@@ -135,24 +133,43 @@ fn find(file: SegmentFile, language: Language, tables: Rules, words: [Text]) -> 
     }
   }
 
-  reading = read_words(words, tables, language)
-  found = count_words(file, language, reading)
+  reading = clause.read_all(clauses, tables, language)
+  var found = count_words(file, language, reading)
   prove every sealed: Segment {
     every slot, document in sealed.documents {
       if sealed.is_index_by(tables)
           and is_match(found.get(slot), counts_in(sealed, language, reading, slot)) {
         if document.language == language {
-          is_match(found.get(slot), word_counts(document, tables, words))
+          is_match(found.get(slot), clause_counts(document, tables, clauses))
         } else {
           not found.has(slot)
         }
       }
     }
   } by {
-    postings_give_counts(sealed, slot, tables, language, words, reading)
+    postings_give_counts(sealed, slot, tables, language, clauses, reading)
+  }
+
+  slots =
+    found.filter_map((slot, loose) => if has_possible_phrase(clauses, loose) { slot } else { none })
+  for at, document in file.documents(slots) {
+    counts = phrase.recount(found[slots[at]], document, tables, clauses, reading)
+    if counts.any(count => count is some(n) and n > 0) {
+      found[slots[at]] = counts
+    } else {
+      _ = found.swap_remove(slots[at])
+    }
   }
 
   found
+}
+
+fn has_possible_phrase(clauses: [Clause], loose: Match) -> Bool {
+  for at, wanted in clauses {
+    if phrase.is_possible(wanted, loose[at]) { return true }
+  }
+
+  false
 }
 
 spec fn counts_in(sealed: Segment, language: Language, reading: Reading, slot: Slot) -> [Int?] {
@@ -164,17 +181,16 @@ proof fn postings_give_counts(
   slot: Slot,
   tables: Rules,
   language: Language,
-  words: [Text],
+  clauses: [Clause],
   reading: Reading,
 ) {
   require sealed.is_index_by(tables), slot < sealed.documents.size
-  require reading.size == words.size
-    and every at, word in words { reading[at] == word_terms(tables, language, word) }
+  require clause.is_reading(reading, clauses, tables, language)
 
   spec document = sealed.documents[slot]
   spec counts = counts_in(sealed, language, reading, slot)
   claim if document.language == language {
-    counts == word_counts(document, tables, words)
+    counts == clause_counts(document, tables, clauses)
   } else {
     is_match(none, counts)
   }

@@ -1,5 +1,6 @@
 // What documents and rules mean, with no index. Only claims use this.
 import ./analysis
+import ./clause { Clause }
 import ./document { Document }
 import ./language { Language }
 import ./rules { Rules }
@@ -62,17 +63,40 @@ pub spec fn least(counts: [Int]) -> Int? {
   min(least(counts[..counts.size - 1]) else last, last)
 }
 
-// How often a document has each of a query's words: as often as the rarest of that word's terms.
-// It's none for a word that the rules ignore.
-pub spec fn word_counts(document: Document, rules: Rules, words: [Text]) -> [Int?] {
-  opaque
+pub spec fn text_terms(rules: Rules, language: Language, text: Str) -> [Text] {
+  words_in(text).flat_map(word => word_terms(rules, language, word))
+}
+
+pub spec fn clause_terms(rules: Rules, language: Language, wanted: Clause) -> [Text] {
+  match wanted {
+    :word(word) => word_terms(rules, language, word)
+    :phrase(words) => words.flat_map(word => word_terms(rules, language, word))
+  }
+}
+
+pub spec fn starts_at(phrase: [Text], terms: [Text], at: Int) -> Bool {
+  0 <= at and at + phrase.size <= terms.size and terms[at..at + phrase.size] == phrase
+}
+
+pub spec fn count_starts(phrase: [Text], terms: [Text]) -> Int {
+  range_list(0, terms.size).count(at => starts_at(phrase, terms, at))
+}
+
+// How often a document has a clause. It's none for one that the rules ignore.
+pub spec fn clause_count(document: Document, rules: Rules, wanted: Clause) -> Int? {
   language = document.language
-  words.map(
-    word => least(
-      word_terms(rules, language, word)
-        .map(term => frequency(document, rules, :one_term(language, term)))
-    )
-  )
+  terms = clause_terms(rules, language, wanted)
+  match wanted {
+    :word(_) => least(terms.map(term => frequency(document, rules, :one_term(language, term))))
+    :phrase(_) if terms.is_empty() => none
+    :phrase(_) => count_starts(terms, text_terms(rules, language, document.title))
+      + count_starts(terms, text_terms(rules, language, document.text))
+  }
+}
+
+pub spec fn clause_counts(document: Document, rules: Rules, clauses: [Clause]) -> [Int?] {
+  opaque
+  clauses.map(wanted => clause_count(document, rules, wanted))
 }
 
 // A rule change affects a document unless this holds.

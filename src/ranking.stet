@@ -2,7 +2,7 @@
 //
 // Everything is counted for each word of the query, and not for each term, so that scores are
 // comparable across rule versions. And only current documents are counted, so that a score doesn't
-// depend on the store's history or on how it's divided into segments.
+// depend on the store's history or on how it's divided into segments. Here a phrase is one word.
 part proofs/ranking
 
 import ./catalog { Catalog, Home }

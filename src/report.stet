@@ -4,6 +4,7 @@ import unicode
 import ./analysis
 import ./backlog { Backlog, Step }
 import ./catalog { Catalog }
+import ./clause { Clause }
 import ./language { Language }
 import ./preview { Preview }
 import ./rules { Rules }
@@ -63,12 +64,12 @@ pub fn results(answer: Answer) -> Text {
   "{in_columns(rows, [:right])}{shown}{answer.total.with_noun("result")}\n"
 }
 
-pub fn readings(answer: Answer) -> Text {
+pub fn readings(clauses: [Clause], answer: Answer) -> Text {
   var rows = List<List<Text>>()
   for (version, language) in answer.readings.keys().sorted() {
     var row: List<Text> = ["rules v{version}", language]
-    for at, word_terms in answer.readings[(version, language)] {
-      row.push("{answer.words[at]}: {term_list(word_terms)}")
+    for at, clause_terms in answer.readings[(version, language)] {
+      row.push("{clauses[at].spelling()}: {term_list(clause_terms)}")
     }
 
     rows.push(row)

@@ -1,48 +1,41 @@
-// Finds and ranks documents. A query's words are read separately for each segment, by that
+// Finds and ranks documents. A query's clauses are read separately for each segment, by that
 // segment's rule version, and for each language in it.
 part freshness
 
-import ./analysis
 import ./catalog { Catalog }
+import ./clause { Clause, Reading }
 import ./contents { Contents }
 import ./document { Document, DocumentId }
 import ./language { Language }
 import ./matching
-import ./model { word_counts }
+import ./model { clause_counts }
 import ./ranking { Hit, Matches, Need }
 import ./rules { Rules, Version }
 import ./segment { SegmentNumber }
 import ./store { Store, files_hold }
 
-pub data Query { text: Text, language: Language?, need: Need, limit: Size }
+pub data Query { clauses: List<Clause>, language: Language?, need: Need, limit: Size }
 
-pub type Readings = Map<(Version, Language), matching.Reading>
+pub type Readings = Map<(Version, Language), Reading>
 
 pub data Answer {
-  words: List<Text>,  // the query's distinct words
   readings: Readings,
   best: List<(Hit, Document)>,  // as many results as the limit allows
   total: Size,
 }
 
-// Whether the document's current text has the words, by the rules of the segment that it's in.
-spec fn is_wanted(
-  id: DocumentId,
-  contents: Contents,
-  catalog: Catalog,
-  words: [Text],
-  query: Query,
-) -> Bool {
+// Whether the document's current text has the clauses, by the rules of the segment that it's in.
+spec fn is_wanted(id: DocumentId, contents: Contents, catalog: Catalog, query: Query) -> Bool {
   contents.document(catalog, id) is some(document)
     and (query.language is none or query.language == document.language)
     and contents.rules_for(catalog, id) is some(own)
-    and ranking.has_needed_words(word_counts(document, own, words), query.need)
+    and ranking.has_needed_words(clause_counts(document, own, query.clauses), query.need)
 }
 
 // The answer is the top of the ranking that the documents' own texts give.
 pub spec fn is_answer(answer: Answer, contents: Contents, catalog: Catalog, query: Query) -> Bool {
-  known_words(query.text) == answer.words and any matches: Matches, hits: List<Hit> {
-    are_matches(matches, contents, catalog, answer.words, query.language)
+  any matches: Matches, hits: List<Hit> {
+    are_matches(matches, contents, catalog, query.clauses, query.language)
       and ranking.is_ranking(hits, catalog, matches, query.need)
       and shows(answer, hits, contents, catalog, query.limit)
   }
@@ -70,13 +63,13 @@ pub fn run(store: Store, query: Query) -> Answer {
     }
   }
 
-  // Each result is the current copy of a document that has the words, and names the rules that read
-  // it.
+  // Each result is the current copy of a document that has the clauses, and names the rules that
+  // read it.
   claim every contents: Contents {
     if succeeds and files_hold(contents) and contents.fits(store.catalog) {
       every (hit, document) in result.best {
         contents.document(store.catalog, hit.id) == document
-          and is_wanted(hit.id, contents, store.catalog, result.words, query)
+          and is_wanted(hit.id, contents, store.catalog, query)
           and store.catalog.version_of(hit.id) == hit.version
       }
     }
@@ -86,7 +79,7 @@ pub fn run(store: Store, query: Query) -> Answer {
   claim every contents: Contents {
     if succeeds and files_hold(contents) and contents.fits(store.catalog) {
       result.total == store.catalog.homes.entry_list()
-        .count(entry => is_wanted(entry.key, contents, store.catalog, result.words, query))
+        .count(entry => is_wanted(entry.key, contents, store.catalog, query))
     }
   }
 
@@ -96,14 +89,13 @@ pub fn run(store: Store, query: Query) -> Answer {
     }
   }
 
-  words = distinct_words(query.text)
   var readings: Readings = Map()
-  matches = find_matches(store, words, query.language, edit readings)
+  matches = find_matches(store, query.clauses, query.language, edit readings)
   prove every contents: Contents {
     if files_hold(contents) and contents.fits(store.catalog) {
       every id, home in store.catalog.homes {
         ranking.is_result(home, matches, query.need)
-          == is_wanted(id, contents, store.catalog, words, query)
+          == is_wanted(id, contents, store.catalog, query)
       }
     }
   }
@@ -113,7 +105,7 @@ pub fn run(store: Store, query: Query) -> Answer {
   shown = hits.first_items(query.limit)
   documents = store.documents(shown.map(hit => hit.id))
   best = shown.map(hit => (hit, documents[hit.id]))
-  Answer { words, readings, best, total: hits.size }
+  Answer { readings, best, total: hits.size }
 }
 
 // A segment from another store may have words in a document that the catalog says has none.
@@ -125,19 +117,12 @@ fn check_lengths(store: Store, matches: Matches) {
   }
 }
 
-fn distinct_words(text: Str) -> List<Text> {
-  Set.of(analysis.original_words(text)).map(word => "{word}")
-}
-
-// For claims, as in the model.
-fn known_words(text: Str) -> List<Text>? { distinct_words(text) }
-
 // Each current copy's match is what its own text gives, under the rules of its segment.
 spec fn are_matches(
   matches: Matches,
   contents: Contents,
   catalog: Catalog,
-  words: [Text],
+  clauses: [Clause],
   only: Language?,
 ) -> Bool {
   every id, home in catalog.homes {
@@ -145,17 +130,22 @@ spec fn are_matches(
     if only is none or only == home.language {
       contents.document(catalog, id) is some(document)
         and contents.rules_for(catalog, id) is some(own)
-        and matching.is_match(found, word_counts(document, own, words))
+        and matching.is_match(found, clause_counts(document, own, clauses))
     } else {
       found is none
     }
   }
 }
 
-fn find_matches(store: Store, words: [Text], only: Language?, edit readings: Readings) -> Matches {
+fn find_matches(
+  store: Store,
+  clauses: [Clause],
+  only: Language?,
+  edit readings: Readings,
+) -> Matches {
   claim every contents: Contents {
     if succeeds and files_hold(contents) and contents.fits(store.catalog) {
-      are_matches(result, contents, store.catalog, words, only)
+      are_matches(result, contents, store.catalog, clauses, only)
     }
   }
 
@@ -179,7 +169,7 @@ fn find_matches(store: Store, words: [Text], only: Language?, edit readings: Rea
               contents.segments[done],
               searched,
               contents.rules[store.catalog.segments[done].version],
-              words,
+              clauses,
             )
         }
       }
@@ -189,10 +179,10 @@ fn find_matches(store: Store, words: [Text], only: Language?, edit readings: Rea
     if not loaded.has(version) { loaded[version] = store.rules(version) }
     tables = loaded[version]
     for language in languages {
-      readings[(version, language)] = matching.read_words(words, tables, language)
+      readings[(version, language)] = clause.read_all(clauses, tables, language)
     }
 
-    matching.add_matches(store, number, languages, tables, words, edit matches)
+    matching.add_matches(store, number, languages, tables, clauses, edit matches)
   }
 
   matches
