@@ -64,7 +64,7 @@ pub fn read_all(clauses: [Clause], tables: Rules, language: Language) -> Reading
   clauses.map(wanted => wanted.terms(tables, language))
 }
 
-fn Clause.terms(self, tables: Rules, language: Language) -> List<Text> {
+pub fn Clause.terms(self, tables: Rules, language: Language) -> List<Text> {
   claim result == clause_terms(tables, language, self)
 
   match self {

@@ -266,6 +266,17 @@ test "a phrase counts once for each start, in the title and in the text" with sc
   })
 }
 
+test "a phrase doesn't read a replaced copy's text" with scenarios {
+  with_store(() => {
+    add_text("rent", "Rent help")
+    var contents = read_file_bytes("s/segments/1") else panic("the store has this file")
+    contents[10] ^= 1  // This is in its block of documents.
+    write_file("s/segments/1", contents)
+    expect found("“rent help”") == "rent"
+    expect run_command("search s “renta ayuda”").exit_code == 4
+  })
+}
+
 test "a phrase with no terms is ignored, and a repeated one adds nothing" with scenarios {
   with_store(() => {
     expect sift("search s “” “the ?”") == "0 results\n"

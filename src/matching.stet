@@ -1,10 +1,9 @@
-// Counts a query's clauses in the documents of one segment. The postings settle an unquoted word,
-// and show which documents have to be read for a phrase.
+// Counts a query's clauses in the documents of one segment, from its postings. Those don't say
+// where a term comes, so here a phrase is counted like a word that has the same terms.
 import ./clause { Clause, Reading }
 import ./contents { Contents }
 import ./language { Language }
-import ./model { clause_counts }
-import ./phrase
+import ./model { loose_counts }
 import ./ranking { Match, Matches }
 import ./rules { Rules }
 import ./segment { Segment, SegmentNumber, Slot, tally }
@@ -31,7 +30,7 @@ pub spec fn has_matches_of(
   every slot, document in sealed.documents {
     found = matches.get((number, slot))
     if languages.has(document.language) {
-      is_match(found, clause_counts(document, tables, clauses))
+      is_match(found, loose_counts(document, tables, clauses))
     } else {
       found is none
     }
@@ -71,7 +70,7 @@ pub fn add_matches(
         every slot, document in sealed.documents {
           found = matches.get((number, slot))
           if languages.has(document.language) and not _rest.has(document.language) {
-            is_match(found, clause_counts(document, tables, clauses))
+            is_match(found, loose_counts(document, tables, clauses))
           } else {
             found is none
           }
@@ -125,7 +124,7 @@ fn find(
         and sealed.is_index_by(tables) {
       every slot, document in sealed.documents {
         if document.language == language {
-          is_match(result.get(slot), clause_counts(document, tables, clauses))
+          is_match(result.get(slot), loose_counts(document, tables, clauses))
         } else {
           not result.has(slot)
         }
@@ -134,13 +133,13 @@ fn find(
   }
 
   reading = clause.read_all(clauses, tables, language)
-  var found = count_words(file, language, reading)
+  found = count_words(file, language, reading)
   prove every sealed: Segment {
     every slot, document in sealed.documents {
       if sealed.is_index_by(tables)
           and is_match(found.get(slot), counts_in(sealed, language, reading, slot)) {
         if document.language == language {
-          is_match(found.get(slot), clause_counts(document, tables, clauses))
+          is_match(found.get(slot), loose_counts(document, tables, clauses))
         } else {
           not found.has(slot)
         }
@@ -150,26 +149,7 @@ fn find(
     postings_give_counts(sealed, slot, tables, language, clauses, reading)
   }
 
-  slots =
-    found.filter_map((slot, loose) => if has_possible_phrase(clauses, loose) { slot } else { none })
-  for at, document in file.documents(slots) {
-    counts = phrase.recount(found[slots[at]], document, tables, clauses, reading)
-    if counts.any(count => count is some(n) and n > 0) {
-      found[slots[at]] = counts
-    } else {
-      _ = found.swap_remove(slots[at])
-    }
-  }
-
   found
-}
-
-fn has_possible_phrase(clauses: [Clause], loose: Match) -> Bool {
-  for at, wanted in clauses {
-    if phrase.is_possible(wanted, loose[at]) { return true }
-  }
-
-  false
 }
 
 spec fn counts_in(sealed: Segment, language: Language, reading: Reading, slot: Slot) -> [Int?] {
@@ -190,7 +170,7 @@ proof fn postings_give_counts(
   spec document = sealed.documents[slot]
   spec counts = counts_in(sealed, language, reading, slot)
   claim if document.language == language {
-    counts == clause_counts(document, tables, clauses)
+    counts == loose_counts(document, tables, clauses)
   } else {
     is_match(none, counts)
   }

@@ -82,16 +82,27 @@ pub spec fn count_starts(phrase: [Text], terms: [Text]) -> Int {
   range_list(0, terms.size).count(at => starts_at(phrase, terms, at))
 }
 
-// How often a document has a clause. It's none for one that the rules ignore.
-pub spec fn clause_count(document: Document, rules: Rules, wanted: Clause) -> Int? {
+// How often a document has the rarest of a clause's terms. It's none if there are no terms.
+pub spec fn loose_count(document: Document, rules: Rules, wanted: Clause) -> Int? {
   language = document.language
   terms = clause_terms(rules, language, wanted)
-  match wanted {
-    :word(_) => least(terms.map(term => frequency(document, rules, :one_term(language, term))))
-    :phrase(_) if terms.is_empty() => none
-    :phrase(_) => count_starts(terms, text_terms(rules, language, document.title))
-      + count_starts(terms, text_terms(rules, language, document.text))
-  }
+  least(terms.map(term => frequency(document, rules, :one_term(language, term))))
+}
+
+// How often a document has a clause. It's none for one that the rules ignore.
+pub spec fn clause_count(document: Document, rules: Rules, wanted: Clause) -> Int? {
+  if wanted is :word(_) { return loose_count(document, rules, wanted) }
+
+  terms = clause_terms(rules, document.language, wanted)
+  if terms.is_empty() { return none }
+
+  count_starts(terms, text_terms(rules, document.language, document.title))
+    + count_starts(terms, text_terms(rules, document.language, document.text))
+}
+
+pub spec fn loose_counts(document: Document, rules: Rules, clauses: [Clause]) -> [Int?] {
+  opaque
+  clauses.map(wanted => loose_count(document, rules, wanted))
 }
 
 pub spec fn clause_counts(document: Document, rules: Rules, clauses: [Clause]) -> [Int?] {

@@ -9,6 +9,7 @@ import ./document { Document, DocumentId }
 import ./language { Language }
 import ./matching
 import ./model { clause_counts }
+import ./phrase
 import ./ranking { Hit, Matches, Need }
 import ./rules { Rules, Version }
 import ./segment { SegmentNumber }
@@ -89,8 +90,9 @@ pub fn run(store: Store, query: Query) -> Answer {
     }
   }
 
-  var readings: Readings = Map()
-  matches = find_matches(store, query.clauses, query.language, edit readings)
+  var readings: Readings = Map(), loaded = Map<Version, Rules>()
+  var matches = find_matches(store, query.clauses, query.language, edit readings, edit loaded)
+  phrase.settle(store, query.clauses, loaded, edit matches)
   prove every contents: Contents {
     if files_hold(contents) and contents.fits(store.catalog) {
       every id, home in store.catalog.homes {
@@ -142,6 +144,7 @@ fn find_matches(
   clauses: [Clause],
   only: Language?,
   edit readings: Readings,
+  edit loaded: Map<Version, Rules>,
 ) -> Matches {
   claim every contents: Contents {
     if succeeds and files_hold(contents) and contents.fits(store.catalog) {
@@ -149,7 +152,7 @@ fn find_matches(
     }
   }
 
-  var loaded = Map<Version, Rules>(), matches: Matches = Map()
+  var matches: Matches = Map()
   wanted = languages_to_search(store.catalog, only)
   for number, languages in wanted {
     invariant every key, _ in matches { wanted.has(key.0) and not _rest.has(key.0) }
