@@ -75,6 +75,7 @@ data SearchOptions {
   any: Bool,         // find documents that have any of the words
   limit: Size = 10,  // how many results to print
   explain: Bool,     // show how each rule version reads the words
+  passages: Bool,    // show a piece of each result's text
 }
 
 data ReindexOptions {
@@ -186,6 +187,7 @@ fn find(folder: Path, text: Str, options: SearchOptions) -> Text {
     language: options.language.map(tag => parse_language(tag)),
     need: if options.any { :any_word } else { :every_word },
     limit: options.limit,
+    wants_passages: options.passages,
   }
 
   answer = store.view(folder, opened => search.run(opened, query))

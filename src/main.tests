@@ -287,6 +287,71 @@ test "a phrase with no terms is ignored, and a repeated one adds nothing" with s
   })
 }
 
+test "a passage shows why each result came up" with scenarios {
+  with_phrase_store(() => {
+    expect sift(`search s '"child support"' --passages`) == """
+      0.574  support  en  rules v1  Child support
+        … elsewhere may owe [child] [support¹] each month until the child …
+      0.544  tax      en  rules v1  Tax
+        [Child-support] payments are not income. Keep proof of …
+      2 results
+
+      """
+    expect sift("search s “上海” housing office --any --passages") == """
+      1.028  housing   en  rules v1  Housing for your child
+        Support with rent, and support for each child. …
+      0.830  support   en  rules v1  Child support
+        … your income to the [office.]
+      0.655  shanghai  zh  rules v1  补贴
+        申请住房补贴。 [上海居民可以申请。]
+      3 results
+
+      """
+  })
+}
+
+test "a passage is marked by the rules that its result names" with scenarios {
+  with_phrase_store(() => {
+    start_ignoring_of_your()
+    expect sift(`search s child '"proofs' of 'income"' --language en --explain --passages`) == """
+      rules v1  en  child: child  "proofs of income": proof of income
+      rules v2  en  child: child  "proofs of income": proof income
+      0.673  housing  en  rules v1  Housing for your child
+        … each [child.] Send [proof] [of] [income.]
+      0.600  support  en  rules v2  Child support
+        … turns 18. Bring [proof] of your [income] to the office.
+      2 results
+
+      """
+  })
+}
+
+test "a passage adds one safe line if the text has a word, and changes no other" (
+  title: Text,
+  text: Text,
+) with scenarios {
+  with_files(() => {
+    _ = sift("init s v1")
+    _ = sift("add s -", Document { id: "a", language: "en", title: "Rent {title}", text }.to_json())
+    (printed, plain) = (sift("search s rent --passages"), sift("search s rent"))
+    var lines = printed.lines()
+    if not unicode.trim(text).is_empty() {
+      added = lines.remove(1)
+      expect added.starts_with("  ") and not added.chars.any(c => c.is_unsafe_to_print())
+    }
+
+    expect lines == plain.lines()
+    expect sift("search s rent --passages --limit 0") == "0 of 1 result\n"
+  })
+}
+
+test "a passage's control characters are replaced as a title's are" with scenarios {
+  with_store(() => {
+    add_text("new", "\u{1B}due\u{200E} \u{9B}2J")
+    expect sift("search s due --passages").lines()[1] == "  [\u{FFFD}due\u{FFFD}] \u{FFFD}2J"
+  })
+}
+
 test "after a rule change, each segment is searched by its own rules" with scenarios {
   with_store(() => {
     expect sift("publish s v2")
@@ -667,7 +732,7 @@ test "with a file from another store, a command succeeds or reports damage that 
     is_damaged = run_command("verify s").exit_code == 4
     for command in [
       "search s --any {text_of(SampleWord.all)}",
-      "search s --any {SampleWord.all.map(word => "“{word.text}”").join(" ")}",
+      "search s --any --passages {SampleWord.all.map(word => "“{word.text}”").join(" ")}",
       "show s d1",
       "preview s v2",
       "remove s d0",

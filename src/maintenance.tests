@@ -3,6 +3,7 @@ import system { FakeDisk }
 import ./backlog { Backlog }
 import ./clause
 import ./document { Document }
+import ./passage { Passage }
 import ./ranking { Hit, Need }
 import ./rules { Rules, Version }
 import ./samples {
@@ -116,9 +117,11 @@ fn check_answer(opened: Store, model: Model, query: Query) {
   answer = search.run(opened, query)
   expect answer.total == expected.size
   expect answer.best.map(((hit, _)) => hit.id).sorted() == expected.keys().sorted()
-  for (hit, document) in answer.best {
+  for at, (hit, document) in answer.best {
     expect (document, hit.version) == (model.documents[hit.id], expected[hit.id].version)
     expect (hit.score - expected[hit.id].score).abs() < 1e-12  // The formulas round differently.
+    expect answer.passages[at]
+      == Passage.of(document, model.versions[hit.version - 1], query.clauses)
   }
 
   for at in 1..answer.best.size {
@@ -149,24 +152,28 @@ fn check_agrees(opened: Store, model: Model, queries: [Query]) {
   expect Backlog.of(opened.catalog).affected.sorted() == affected.keys().sorted()
 }
 
-// Each sample word alone, and then the given words together, in all languages and in each.
-fn queries_with(words: [SampleWord], need: Need) -> List<Query> {
-  texts = SampleWord.all.map(word => text_of([word])) + [text_of(words)]
-  queries = texts.map(text => Query {
+fn query_for(text: Str, need: Need) -> Query {
+  Query {
     clauses: clause.parse(text),
     language: none,
     need,
     limit: Name.all.size,
-  })
+    wants_passages: true,
+  }
+}
+
+// Each sample word alone, and then the given words together, in all languages and in each.
+fn queries_with(words: [SampleWord], need: Need) -> List<Query> {
+  texts = SampleWord.all.map(word => text_of([word])) + [text_of(words)]
+  queries = texts.map(text => query_for(text, need))
 
   together = queries[queries.size - 1]
   queries + SampleLanguage.all.map(language => Query { ..together, language: language.tag })
 }
 
-fn scores(folder: Path, query: Query) -> List<(DocumentId, F64)> {
-  store
-    .view(folder, opened => search.run(opened, query)).best
-    .map(((hit, _)) => (hit.id, hit.score))
+fn results(folder: Path, query: Query) -> (List<(DocumentId, F64)>, List<Passage?>) {
+  answer = store.view(folder, opened => search.run(opened, query))
+  (answer.best.map(((hit, _)) => (hit.id, hit.score)), answer.passages)
 }
 
 // Every history starts with documents that a rule change has just overtaken.
@@ -185,12 +192,7 @@ fn History.phrase_queries(self, words: [SampleWord], need: Need) -> List<Query> 
   )
   given = "\"{text_of(words)}\""
   texts = openings + [given, "{openings[0]} {text_of(words)} {given}"]
-  texts.map(text => Query {
-    clauses: clause.parse(text),
-    language: none,
-    need,
-    limit: Name.all.size,
-  })
+  texts.map(text => query_for(text, need))
 }
 
 fn History.play<E>(self, after_each: fn(Model) fails E) -> Model {
@@ -243,6 +245,6 @@ test "after the reported work, the index answers exactly as a fresh one" (
     (edit opened) => opened.seal(segment.build(model.documents.values(), latest, 1)),
   )
   for query in queries_with(words, need) + history.phrase_queries(words, need) {
-    expect scores("s", query) == scores("fresh", query)
+    expect results("s", query) == results("fresh", query)
   }
 }

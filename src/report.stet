@@ -6,6 +6,7 @@ import ./backlog { Backlog, Step }
 import ./catalog { Catalog }
 import ./clause { Clause }
 import ./language { Language }
+import ./passage { Passage }
 import ./preview { Preview }
 import ./rules { Rules }
 import ./search { Answer }
@@ -60,8 +61,23 @@ pub fn results(answer: Answer) -> Text {
     rows.push([hit.score.to_fixed(3), hit.id, document.language, "rules v{hit.version}", title])
   }
 
+  listing = in_columns(rows, [:right])
+  var output = ""
+  for at, line in listing.lines() {
+    output.add("{line}\n")
+    if answer.passages[at] is some(piece) { output.add("  {passage_text(piece)}\n") }
+  }
+
   shown = if rows.size < answer.total { "{rows.size.with_commas()} of " } else { "" }
-  "{in_columns(rows, [:right])}{shown}{answer.total.with_noun("result")}\n"
+  "{output}{shown}{answer.total.with_noun("result")}\n"
+}
+
+pub fn passage_text(piece: Passage) -> Text {
+  var words =
+    piece.words.map(word => if word.is_marked { "[{word.spelling}]" } else { word.spelling })
+  if piece.omits_start { words.insert(0, "…") }
+  if piece.omits_end { words.push("…") }
+  printf.replace_control_chars(words.join(" "))
 }
 
 pub fn readings(clauses: [Clause], answer: Answer) -> Text {

@@ -9,19 +9,27 @@ import ./document { Document, DocumentId }
 import ./language { Language }
 import ./matching
 import ./model { clause_counts }
+import ./passage { Passage }
 import ./phrase
 import ./ranking { Hit, Matches, Need }
 import ./rules { Rules, Version }
 import ./segment { SegmentNumber }
 import ./store { Store, files_hold }
 
-pub data Query { clauses: List<Clause>, language: Language?, need: Need, limit: Size }
+pub data Query {
+  clauses: List<Clause>,
+  language: Language?,
+  need: Need,
+  limit: Size,
+  wants_passages: Bool,
+}
 
 pub type Readings = Map<(Version, Language), Reading>
 
 pub data Answer {
   readings: Readings,
   best: List<(Hit, Document)>,  // as many results as the limit allows
+  passages: List<Passage?>,     // one for each of those
   total: Size,
 }
 
@@ -107,7 +115,12 @@ pub fn run(store: Store, query: Query) -> Answer {
   shown = hits.first_items(query.limit)
   documents = store.documents(shown.map(hit => hit.id))
   best = shown.map(hit => (hit, documents[hit.id]))
-  Answer { readings, best, total: hits.size }
+  passages = best.map(((hit, document)) => passage_for(document, loaded[hit.version], query))
+  Answer { readings, best, passages, total: hits.size }
+}
+
+fn passage_for(document: Document, tables: Rules, query: Query) -> Passage? {
+  if query.wants_passages { Passage.of(document, tables, query.clauses) } else { none }
 }
 
 // A segment from another store may have words in a document that the catalog says has none.
