@@ -32,6 +32,10 @@ pub spec fn Contents.has_rules(self, version: Version, rules: Rules) -> Bool {
   @rules.get(version) is some(saved) and identical(saved, rules)
 }
 
+pub spec fn Contents.has_all_rules(self, loaded: Map<Version, Rules>) -> Bool {
+  every version, rules in loaded { @has_rules(version, rules) }
+}
+
 // Every change keeps this true, and a search relies on it.
 pub spec fn Contents.fits(self, catalog: Catalog) -> Bool {
   @rules.has(catalog.version)

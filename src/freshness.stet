@@ -17,12 +17,16 @@ pub spec fn have_same_documents(a: Snapshot, b: Snapshot) -> Bool {
   }
 }
 
-// They have the same documents, scores and order. Only the rule version's number may differ.
+// They have the same documents, scores, order and passages. Only the rule version's number may
+// differ.
 pub spec fn are_alike(a: Answer, b: Answer) -> Bool {
-  a.total == b.total and a.best.size == b.best.size and every at, (hit, document) in a.best {
-    (other, other_document) = b.best[at]
-    hit.id == other.id and identical(hit.score, other.score) and document == other_document
-  }
+  a.total == b.total
+    and a.passages == b.passages
+    and a.best.size == b.best.size
+    and every at, (hit, document) in a.best {
+      (other, other_document) = b.best[at]
+      hit.id == other.id and identical(hit.score, other.score) and document == other_document
+    }
 }
 
 // `search.run` claims `is_answer`, and every change claims to keep `fits`.

@@ -8,7 +8,7 @@ import ./contents { Contents }
 import ./document { Document, DocumentId }
 import ./language { Language }
 import ./matching
-import ./model { clause_counts }
+import ./model { clause_counts, loose_counts }
 import ./passage { Passage }
 import ./phrase
 import ./ranking { Hit, Matches, Need }
@@ -43,11 +43,25 @@ spec fn is_wanted(id: DocumentId, contents: Contents, catalog: Catalog, query: Q
 
 // The answer is the top of the ranking that the documents' own texts give.
 pub spec fn is_answer(answer: Answer, contents: Contents, catalog: Catalog, query: Query) -> Bool {
-  any matches: Matches, hits: List<Hit> {
+  has_passages(answer, contents, catalog, query) and any matches: Matches, hits: List<Hit> {
     are_matches(matches, contents, catalog, query.clauses, query.language)
       and ranking.is_ranking(hits, catalog, matches, query.need)
       and shows(answer, hits, contents, catalog, query.limit)
   }
+}
+
+// Each passage is what the rules of its document's segment make of that document.
+spec fn has_passages(answer: Answer, contents: Contents, catalog: Catalog, query: Query) -> Bool {
+  answer.passages.size == answer.best.size and every at, (hit, document) in answer.best {
+    contents.rules_for(catalog, hit.id) is some(own)
+      and known_passage(document, own, query) is some(known)
+      and known == answer.passages[at]
+  }
+}
+
+// For claims, as in the model.
+fn known_passage(document: Document, tables: Rules, query: Query) -> (Passage?)? {
+  some(passage_for(document, tables, query))
 }
 
 spec fn shows(
@@ -99,8 +113,7 @@ pub fn run(store: Store, query: Query) -> Answer {
   }
 
   var readings: Readings = Map(), loaded = Map<Version, Rules>()
-  var matches = find_matches(store, query.clauses, query.language, edit readings, edit loaded)
-  phrase.settle(store, query.clauses, loaded, edit matches)
+  matches = find_matches(store, query.clauses, query.language, edit readings, edit loaded)
   prove every contents: Contents {
     if files_hold(contents) and contents.fits(store.catalog) {
       every id, home in store.catalog.homes {
@@ -140,12 +153,28 @@ spec fn are_matches(
   clauses: [Clause],
   only: Language?,
 ) -> Bool {
+  have_counts(
+    matches,
+    contents,
+    catalog,
+    only,
+    (document, own) => clause_counts(document, own, clauses),
+  )
+}
+
+spec fn have_counts(
+  matches: Matches,
+  contents: Contents,
+  catalog: Catalog,
+  only: Language?,
+  counts_of: fn(Document, Rules) -> [Int?],
+) -> Bool {
   every id, home in catalog.homes {
     found = matches.get((home.segment, home.slot))
     if only is none or only == home.language {
       contents.document(catalog, id) is some(document)
         and contents.rules_for(catalog, id) is some(own)
-        and matching.is_match(found, clause_counts(document, own, clauses))
+        and matching.is_match(found, counts_of(document, own))
     } else {
       found is none
     }
@@ -159,9 +188,37 @@ fn find_matches(
   edit readings: Readings,
   edit loaded: Map<Version, Rules>,
 ) -> Matches {
+  proved require loaded.is_empty()
+
   claim every contents: Contents {
     if succeeds and files_hold(contents) and contents.fits(store.catalog) {
-      are_matches(result, contents, store.catalog, clauses, only)
+      are_matches(result, contents, store.catalog, clauses, only) and contents.has_all_rules(loaded)
+    }
+  }
+
+  var matches = find_loose_matches(store, clauses, only, edit readings, edit loaded)
+  phrase.settle(store, clauses, loaded, edit matches)
+  matches
+}
+
+fn find_loose_matches(
+  store: Store,
+  clauses: [Clause],
+  only: Language?,
+  edit readings: Readings,
+  edit loaded: Map<Version, Rules>,
+) -> Matches {
+  proved require loaded.is_empty()
+
+  claim every contents: Contents {
+    if succeeds and files_hold(contents) and contents.fits(store.catalog) {
+      have_counts(
+        result,
+        contents,
+        store.catalog,
+        only,
+        (document, own) => loose_counts(document, own, clauses),
+      ) and contents.has_all_rules(loaded)
     }
   }
 
@@ -170,9 +227,7 @@ fn find_matches(
   for number, languages in wanted {
     invariant every key, _ in matches { wanted.has(key.0) and not _rest.has(key.0) }
     invariant every contents: Contents {
-      if files_hold(contents) {
-        every version, tables in loaded { contents.has_rules(version, tables) }
-      }
+      if files_hold(contents) { contents.has_all_rules(loaded) }
     }
 
     invariant every contents: Contents {
