@@ -9,10 +9,6 @@ proof fn unread_is_exact(found: Match?, document: Document, tables: Rules, claus
   prove every wanted in clauses { is_exact_if_absent(document, tables, wanted) } by {
     absence_is_exact(document, tables, wanted)
   }
-
-  prove if is_match(found, loose_counts(document, tables, clauses)) {
-    loose_counts(document, tables, clauses) == clause_counts(document, tables, clauses)
-  }
 }
 
 spec fn is_exact_if_absent(document: Document, tables: Rules, wanted: Clause) -> Bool {
@@ -70,12 +66,6 @@ pub proof fn quotation_is_found(document: Document, tables: Rules, quoted: List<
     word => model.word_terms(tables, language, word),
   )
   flat_map_join(words[..at], words[at..], word => model.word_terms(tables, language, word))
-  flat_map_join(
-    words[at..at + quoted.size],
-    words[at + quoted.size..],
-    word => model.word_terms(tables, language, word),
-  )
-  prove starts_at(terms, text_terms(tables, language, document.text), before.size)
   start_is_counted(terms, text_terms(tables, language, document.text), before.size)
 }
 
