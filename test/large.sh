@@ -19,8 +19,16 @@ echo '{"id":"d1","language":"es","title":"Guidance","text":"families, again"}' >
 printf '[en es de vi]\nending s\n' > v1
 printf '[en es de vi]\nending s\nending ies = y\n' > v2
 
+grep -E ' word1 word200[ "]' documents | cut -d '"' -f 4 | sort > having_phrase
+test -s having_phrase
+
+ids_with_phrase() {
+  "$PROGRAM" search store '"word1 word200"' --limit "$count" | awk '/rules/ { print $2 }' | sort
+}
+
 expect_each_once() {
   "$PROGRAM" search store guidance --limit 0 | tr -d , | grep -qx "0 of $count results"
+  test "$(ids_with_phrase)" = "$(cat having_phrase)"
 }
 
 "$PROGRAM" init store v1
@@ -47,7 +55,7 @@ grep 'nothing left to do' progress
 cat documents revised | "$PROGRAM" add fresh -
 
 expect_same_as_fresh() {
-  for query in family 'word7 từ20' 'word900 word15000 --any'; do
+  for query in family 'word7 từ20' 'word900 word15000 --any' '"family từ1" --passages'; do
     "$PROGRAM" search store $query --limit 1000 > found
     "$PROGRAM" search fresh $query --limit 1000 > expected
     cmp found expected
