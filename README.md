@@ -40,8 +40,8 @@ are repacked into new segments with the terms that they already have.
 
 `sift --help` lists the other commands. `preview` shows which words a draft of the rules would
 change, `compact` merges small segments, and `verify` compares the store with a fresh index. `search`
-takes `--any`, `--language`, `--limit` and `--explain`. Commands may run at the same time, and a
-reindex may be stopped and started again at any point.
+takes `--any`, `--language`, `--limit`, `--explain` and `--passages`. Commands may run at the same time,
+and a reindex may be stopped and started again at any point.
 
 A document is a line of JSON with an `id`, a `language`, a `text` and, optionally, a `title`. `add`
 refuses an id that begins or ends with whitespace, a no-break space included, or has a direction mark
@@ -50,6 +50,27 @@ under such an id can still be found, shown and removed.
 
 The exit code is 1 for a refused request, 2 for a wrong command line, 3 for a file that can't be
 read or written, and 4 for a damaged store.
+
+## Phrases and passages
+
+    $ sift search data '"family at risk"' --passages
+    0.946  rent/en  en  rules v2  Help with rent
+      Grants for [families] [at] [risk] of eviction.
+    1 result
+
+A word that begins with `"` or `“` opens a phrase, and the first word that ends with another `"` or `”`
+closes it. That may be the same word, as in `“上海”`. A phrase that's never closed is refused. Any other
+quote mark is just a sign, as in `5"`. A shell removes straight quotes, so put single ones around them.
+
+A document has a phrase where the phrase's terms come in a row in its title, or in its text. Ignored
+words, signs and line ends leave no gap: with `ignore of your`, `"proof of income"` finds "proof of your
+income". A phrase acts as one word of the query, with `--any` and in the score. It counts once for each
+place where it starts, and one with no terms is ignored. A store that was saved earlier needs no reindex.
+
+`--passages` adds a piece of each result's text, with or without phrases. It's built around the start of
+the text's earliest phrase, or else its first marked word, or else its first word, with the whole words
+that fit in 20 characters before and 40 after. Square brackets mark a word that gives a term to a phrase,
+or has a term of an unquoted word, by the rules that the result names. `…` shows that text is left out.
 
 ## Rule files
 
@@ -96,9 +117,12 @@ Proved:
   read its queries, and its marked documents are exactly those that the latest rules read differently.
 - Publishing examines each segment's own vocabulary, and declares it current exactly when the new
   rules give identical terms for all its words. It then has the terms that rebuilding would give.
-- At any point of a reindex, a search finds exactly the current documents whose text has the words,
-  by the rules of their segments, which the results name. It lists each once, best first, up to the
-  limit.
+- At any point of a reindex, a search finds exactly the current documents whose text has the words
+  and phrases, by the rules of their segments, which the results name. It lists each once, best first,
+  up to the limit.
+- A phrase counts once for each place where it starts in the title or the text. A document has any
+  phrase that's a run of words from its text, unless its rules ignore them all.
+- A passage is made from the result's current text, by the rules that the result names.
 - The plan reindexes only marked documents, at most a segment's worth at a time, repacks nothing until
   they're done, and ends exactly when every segment is current. The backlog has exactly the marked
   documents and stale segments, and each step moves the documents that it reports. The report's last
@@ -106,7 +130,8 @@ Proved:
 - Reindexing and merging keep each document's text, drop no document, and bring back no removed or
   replaced copy.
 - Two stores with the same documents and latest rules, in which every segment is current, give the
-  same results, scores and order. So a finished index answers as a fresh one (src/freshness.stet).
+  same results, scores, order and passages. So a finished index answers as a fresh one
+  (src/freshness.stet).
 - The cleanup goes by the catalog that was loaded or last saved, and never picks a segment that holds a
   current document. The number for the next segment never goes down.
 
@@ -117,6 +142,8 @@ terms, a document that matches has a length, and a score is a number.
 Only tested:
 - How a text or a query is cut into words, how rules turn a word into terms, and the BM25 formula. The
   claims call that same code. Generated histories compare the scores with a separate formula.
+- How quotes make phrases, and which words a passage shows and marks. Generated texts compare passages
+  with a slow model.
 - That segments, rules and the catalog read back, including finding a term in a segment's file. The
   stores that earlier builds saved, in test/saved, have to go on giving their answers.
 - Which rule files and ids are refused.
@@ -128,6 +155,8 @@ Only tested:
 
 ## Limits
 
+- A phrase can run across a sentence's end, so `"child support"` finds "each child. Support is".
+- A passage never cuts a word, so a run of Chinese with no spaces is shown whole.
 - A listed word that can never match, such as `ignore e-mail` with no `join -`, is accepted. Try a
   draft with `terms` or `preview` to see what it does.
 - `add` keeps its turn until its input ends, and other writers wait for it. Save slow input to a file
@@ -151,3 +180,7 @@ Memory also grows with the text in a segment, which holds up to 4,096 documents 
 with no `word` rules costs the most: 25 MB of it took 0.8 GB to add, and 1.2 GB to publish new rules for.
 A search keeps a count for each of its words in each document that has any, so 1,000 words over 100,000
 documents took 2 s and 0.9 GB.
+
+Segments don't store where terms come, so a phrase reads each current document that has all of its terms,
+a segment's worth at a time. Among the 200,000, a phrase took 0.08 s if 131 documents had its words and
+0.15 s if 2,000 did, against 0.1 s unquoted. If nearly all of them did, it took 5 s.
