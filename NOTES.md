@@ -22,6 +22,12 @@ None.
    document to a reindex.
 10. A search with no phrase pays nothing for phrases. In a large store, a phrase with a rare word is
     about as quick as its words unquoted.
+11. Two spellings that a language's `replace` lines make the same have the same effect as listed words,
+    as they do in a text. By rule 7, that leaves out a version that was saved before `replace` applied to
+    listed words.
+12. The terms that `terms` shows for a file are those that searches use, once that file is published and
+    the reindex is done. That holds even if an earlier build had published the same file.
+13. In a language with no `replace` line, a listed word is only folded.
 
 ## Other rules
 - An original word is a run of characters between whitespace, exactly as it was written. No rule can
@@ -50,11 +56,14 @@ None.
   nothing.
 - Titles are searched like the text. Scores are BM25, over the current documents of the same
   language, and ties go by id.
-- A heading may be repeated. Two results for one ending or compound are refused. The last `min-stem` wins.
+- A heading may be repeated. The last `min-stem` wins, and `replace` doesn't touch its number.
+- The first bad line is judged by every good `replace` line, even one below another mistake. A `replace`
+  line that's bad itself, or is under a bad heading, counts for no language.
 - `break #` is refused as a comment. A comment after `join` is read as more signs, and is refused if it
   has a word that's longer than one.
-- Publishing the latest rule file again does nothing, though it's checked like a new one. Any other
-  text makes a new version, even in the middle of a reindex, and the remaining work is worked out afresh.
+- Publishing the latest rule file again does nothing, unless an earlier build saved it and `replace` now
+  changes its lists. Either way it's checked like a new one. Any other text makes a new version, even in
+  the middle of a reindex, and the remaining work is worked out afresh.
 - New documents always get the latest rules. Nothing is reindexed or merged until it's asked for.
 - Writers take turns. A search doesn't wait for them.
 - A removed document's text stays on disk until its segment is vacated, by `reindex` or `compact`. If
