@@ -784,6 +784,15 @@ test "add refuses an id that looks like another, even if the store has it" with 
   })
 }
 
+// This one was saved before `replace` applied to listed words. Its first rule file would now be
+// refused, and its second would give other terms.
+const accents_store = embed "../test/saved/accents/store/"
+const accents_session: [u8] = embed "../test/saved/accents/session.txt"
+
+test "a saved version's listed words keep the meaning that they had" with scenarios {
+  replay(accents_store, accents_session)
+}
+
 fn with_saved_store(store_files: [(Str, [u8])], scene: fn()) {
   with_files(() => {
     _ = sift("init s v1")  // This makes the empty folder, which git doesn't keep.
