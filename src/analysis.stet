@@ -68,10 +68,15 @@ pub fn Table.terms(self, word: Str) -> List<Text> {
   unicode.split_where(word, c => @breaks.has(c)).flat_map(part => @unbroken_terms(part))
 }
 
-fn Table.unbroken_terms(self, word: Str) -> List<Text> {
-  var spelling = normalize(word), terms = List<Text>()
-  for (letters, replacement) in @replacements { spelling = spelling.replace(letters, replacement) }
+// Both a text's words and the table's listed words go through this, once they're normalized.
+pub fn Table.respell(self, take word: Text) -> Text {
+  for (letters, replacement) in @replacements { word = word.replace(letters, replacement) }
+  word
+}
 
+fn Table.unbroken_terms(self, word: Str) -> List<Text> {
+  var terms = List<Text>()
+  spelling = @respell(normalize(word))
   for piece in @pieces(spelling) {
     if @compounds.get(piece) is some(parts) {
       for part in parts { @add_term(part, edit terms) }

@@ -201,7 +201,7 @@ fn find(folder: Path, text: Str, options: SearchOptions) -> Text {
 // Publishing the same file again does nothing, so it's safe to retry.
 fn publish(folder: Path, draft: Rules) -> Text {
   store.change(folder, (edit opened) => {
-    is_new = opened.rules(opened.catalog.version).source != draft.source
+    is_new = opened.rules(opened.catalog.version).file.source != draft.file.source
     if is_new { opened.publish(draft) }
 
     outcome = if is_new { "published" } else { "no change from" }
@@ -235,7 +235,7 @@ fn show_rules(folder: Path, wanted: Version?) -> Text {
       fail Refusal { message: "there are no rules v{version}" }
     }
 
-    opened.rules(version).source
+    opened.rules(version).file.source
   })
 }
 

@@ -126,6 +126,79 @@ test "adding or removing a break reindexes just the documents whose words it cha
   })
 }
 
+const accented_rules = """
+  [es]
+  replace á = a
+  replace í = i
+  replace ó = o
+  ignore más la
+  keep país
+  ending s es
+  ending ciones = ción
+  ending ísimo = o
+  split autoevaluación = auto evaluación
+
+  """
+
+test "terms reads listed words through their language's replace lines" with scenarios {
+  with_files(() => {
+    write_file("es", accented_rules)
+    expect sift("terms es es Más mas país países inscripción inscripciones altísimo autoevaluacion")
+      == """
+        Más: (ignored)
+        mas: (ignored)
+        país: pais
+        países: pais
+        inscripción: inscripcion
+        inscripciones: inscripcion
+        altísimo: alto
+        autoevaluacion: auto evaluacion
+
+        """
+
+    write_file(
+      "pt",
+      "[es pt]\nignore más está\n[es]\nreplace á = a\n[pt]\nignore você e-mail\n"
+        + "[pt]\nreplace ê = e\nreplace - =\n",
+    )
+    expect sift("terms pt pt más mas está esta você voce e-mail email") == """
+      más: (ignored)
+      mas: mas
+      está: (ignored)
+      esta: esta
+      você: (ignored)
+      voce: (ignored)
+      e-mail: (ignored)
+      email: (ignored)
+
+      """
+
+    write_file("zh", "[zh]\nword 補貼 住房\nreplace 補 = 补\nreplace 貼 = 贴\n")
+    expect sift("terms zh zh 住房補貼 住房补贴") == "住房補貼: 住房 补贴\n住房补贴: 住房 补贴\n"
+  })
+}
+
+const accented_guidance = """
+  \{"id":"escuela","language":"es","title":"Escuela","text":"Las inscripciones abren en enero."}
+  \{"id":"renta","language":"es","title":"Renta","text":"Más ayuda para la renta."}
+  """
+
+test "a search uses the listed words as replace leaves them, and rules prints them as written"
+    with scenarios {
+  with_files(() => {
+    write_file("first", accented_rules)
+    expect sift("init s first") == "made a store with rules v1\n"
+    expect sift("add s -", accented_guidance) == "indexed 2 documents with rules v1\n"
+    expect sift("search s más inscripción --passages") == """
+      0.641  escuela  es  rules v1  Escuela
+        Las [inscripciones] abren en enero.
+      1 result
+
+      """
+    expect sift("rules s") == accented_rules
+  })
+}
+
 test "documents are added, replaced and removed" with scenarios {
   with_store(() => {
     expect sift("show s food") == "{food}\n"
@@ -566,6 +639,22 @@ test "a rule file whose lines end in a lone carriage return is refused" with sce
     "# Our rules\r[en]\rending s\r",
     1,
     "a carriage return needs a line feed after it",
+  )
+}
+
+test "a listed word that replace leaves empty is refused" with scenarios {
+  expect_rules_refused(
+    "[ru]\nignore и\nending ь\nreplace ь =\n",
+    3,
+    "replace leaves nothing of a word on this line",
+  )
+}
+
+test "two endings that come out the same are refused if their results don't" with scenarios {
+  expect_rules_refused(
+    "[es]\nending ías = ía\nending ias = ia\nending ía = er\nending ia = o\nreplace í = i\n",
+    5,
+    "an earlier line gives this word or ending another result",
   )
 }
 

@@ -1,4 +1,5 @@
 // The translators' rule file: a table for each language. README.md describes its lines.
+import bytes { Bytes }
 import unicode
 import ./analysis { Table }
 import ./language { Language }
@@ -6,7 +7,18 @@ import ./language { Language }
 // Rule files are numbered in the order that they're published.
 pub type Version = Int where it >= 1
 
-pub type Rules { pub readonly source: Text, tables: Map<Language, Table> = Map() }
+// What a store keeps of a version. Segments were built by the meaning that its file had then, so a
+// change to that meaning needs a field here.
+pub data RuleFile {
+  source: Text,
+  respells_lists: Bool,  // whether listed words go through `replace`
+}
+
+pub RuleFile is Bytes { is_saved = true }
+
+pub type Rules { pub readonly file: RuleFile, tables: Tables }
+
+type Tables = Map<Language, Table>
 
 // A language with no table is only split at signs and folded to lower case.
 pub fn Rules.terms(self, language: Language, word: Str) -> List<Text> {
@@ -21,6 +33,7 @@ pub table Mistake   | message: Str {
   trailing_comment  | "a comment needs a line of its own"
   no_words          | "this rule needs at least one word"
   invisible_word    | "a word has only invisible characters"
+  emptied_word      | "replace leaves nothing of a word on this line"
   unexpected_equals | "this rule takes no ="
   bad_break         | "expected single visible characters, as in: break ™ ¹ ²"
   bad_replace       | "expected: replace LETTERS... = [LETTERS]"
@@ -33,27 +46,56 @@ pub table Mistake   | message: Str {
 
 pub data InvalidRule { line_number: Int, mistake: Mistake }
 
-pub fn parse(source: Str) -> Rules { parse_lines(source, :draft) }
+pub fn parse(source: Str) -> Rules {
+  parse_file(RuleFile { source, respells_lists: true }, :draft)
+}
 
 // Earlier builds saved files that `parse` refuses. Those have to keep the meaning that they had,
 // since segments were built by it.
-pub fn parse_saved(source: Str) -> Rules { parse_lines(source, :saved) }
+pub fn parse_saved(file: RuleFile) -> Rules { parse_file(file, :saved) }
 
 type Origin = draft | saved
 
-fn parse_lines(source: Str, origin: Origin) -> Rules {
-  var rules = Rules { source }, languages = List<Language>()
-  for index, line in source.trim_prefix("\u{FEFF}").lines() {
-    rules.add_line(line, origin, edit languages) catch mistake {
+fn parse_file(file: RuleFile, origin: Origin) -> Rules {
+  lines = file.source.trim_prefix("\u{FEFF}").lines()
+  spellings = if file.respells_lists { parse_replacements(lines, origin) } else { Tables() }
+  var tables = Tables(), languages = List<Language>()
+  for index, line in lines {
+    add_line(edit tables, line, origin, spellings, edit languages) catch mistake {
       fail InvalidRule { line_number: index + 1, mistake }
     }
   }
 
-  rules
+  Rules { file, tables }
 }
 
-// `languages` are those of the latest heading.
-fn Rules.add_line(edit self, untrimmed: Str, origin: Origin, edit languages: List<Language>) {
+// Reads just the `replace` lines, since they count for the words above them too. A mistake is left
+// for the full reading, which may find an earlier one.
+fn parse_replacements(lines: [Str], origin: Origin) -> Tables {
+  var tables = Tables(), languages = List<Language>()
+  for line in lines {
+    trimmed = unicode.trim(line)
+    if trimmed.starts_with("[") {
+      languages.clear()  // Even a bad heading ends the section before it.
+    } else if not trimmed.starts_with("replace") {
+      continue
+    }
+
+    add_line(edit tables, line, origin, Tables(), edit languages) catch _ {}
+  }
+
+  tables
+}
+
+// Listed words go through the replacements in `spellings`. `languages` are those of the latest
+// heading.
+fn add_line(
+  edit tables: Tables,
+  untrimmed: Str,
+  origin: Origin,
+  spellings: Tables,
+  edit languages: List<Language>,
+) {
   if origin is :draft and untrimmed.has('\r') { fail Mistake.lone_return }
 
   line = unicode.trim(untrimmed)
@@ -66,7 +108,14 @@ fn Rules.add_line(edit self, untrimmed: Str, origin: Origin, edit languages: Lis
 
   if languages.is_empty() { fail Mistake.no_heading }
   rule = parse_rule(line, origin)
-  for tag in languages { add_rule(edit @tables.get_or_insert(tag, Table {}), rule) }
+  for tag in languages {
+    edit table = tables.get_or_insert(tag, Table {})
+    if rule.lists_words() and spellings.get(tag) is some(spelling) {
+      add_rule(edit table, rule.respelled(spelling))
+    } else {
+      add_rule(edit table, rule)
+    }
+  }
 }
 
 fn parse_heading(line: Str) -> List<Language> {
@@ -105,6 +154,22 @@ fn has_comment(fields: [Str]) -> Bool {
 fn normalize_all(fields: [Str]) -> List<Text> {
   words = fields.map(field => analysis.normalize(field))
   if words.has("") { fail Mistake.invisible_word }
+  words
+}
+
+fn Rule.lists_words(self) -> Bool { @keyword is "word" | "split" | "ignore" | "keep" | "ending" }
+
+fn Rule.respelled(self, spelling: Table) -> Rule {
+  Rule {
+    keyword: @keyword,
+    words: respell_all(@words, spelling),
+    results: @results.map(results => respell_all(results, spelling)),
+  }
+}
+
+fn respell_all(listed: [Text], spelling: Table) -> List<Text> {
+  words = listed.map(word => spelling.respell(word))
+  if words.has("") { fail Mistake.emptied_word }
   words
 }
 

@@ -15,7 +15,7 @@ import ./catalog { Catalog }
 import ./contents { Contents, is_entry_of, review_updates_entry }
 import ./document { Document, DocumentId }
 import ./review { Review }
-import ./rules { InvalidRule, Rules, Version }
+import ./rules { InvalidRule, RuleFile, Rules, Version }
 import ./segment { Segment, SegmentNumber, Slot }
 import ./segment_file { SegmentFile }
 
@@ -63,7 +63,7 @@ fn is_unused(folder: Path) -> Bool {
 }
 
 fn is_saved_rules(path: Path) -> Bool {
-  _ = block.decode<Text>(io.read(path), path.display()) catch Damaged { .. } { return false }
+  _ = read_rule_file(path) catch Damaged { .. } { return false }
   true
 }
 
@@ -144,13 +144,21 @@ fn Store.segment_path(self, number: SegmentNumber) -> Path { "{@folder}/segments
 fn Store.rules_path(self, version: Version) -> Path { "{@folder}/rules/{version}" }
 
 fn Store.save_rules(self, version: Version, published: Rules) {
-  io.save(@rules_path(version), block.encode(published.source))
+  io.save(@rules_path(version), block.encode(published.file))
 }
 
 pub fn Store.rules(self, version: Version) -> Rules {
   path = @rules_path(version)
-  source = block.decode<Text>(io.read(path), path.display())
-  rules.parse_saved(source) catch InvalidRule { .. } { fail Damaged { file: path.display() } }
+  file = read_rule_file(path)
+  rules.parse_saved(file) catch InvalidRule { .. } { fail Damaged { file: path.display() } }
+}
+
+fn read_rule_file(path: Path) -> RuleFile {
+  saved = io.read(path)
+  block.decode<RuleFile>(saved, path.display()) catch Damaged { .. } {
+    // Earlier builds saved just the text.
+    RuleFile { source: block.decode<Text>(saved, path.display()), respells_lists: false }
+  }
 }
 
 pub fn Store.open_segment(self, number: SegmentNumber) -> SegmentFile {

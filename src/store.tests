@@ -26,6 +26,11 @@ test "a user's file isn't overwritten just because it ends in a right checksum" 
   expect create("s", rules_of([])) fails FolderProblem.not_empty
 }
 
+test "a store can be made where an earlier build was stopped while it made one" {
+  Fs.write_file("s/rules/1", block.encode<Text>("[en]\nending s\n"))
+  expect create("s", rules_of([])) succeeds
+}
+
 test "every version of the rules reads back" (
   first: List<SampleRule>,
   later: List<List<SampleRule>>,
