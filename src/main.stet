@@ -198,10 +198,10 @@ fn find(folder: Path, text: Str, options: SearchOptions) -> Text {
   }
 }
 
-// Publishing the same file again does nothing, so it's safe to retry.
+// Publishing the same rules again does nothing, so it's safe to retry.
 fn publish(folder: Path, draft: Rules) -> Text {
   store.change(folder, (edit opened) => {
-    is_new = opened.rules(opened.catalog.version).file.source != draft.file.source
+    is_new = not draft.is_same_as(opened.rules(opened.catalog.version))
     if is_new { opened.publish(draft) }
 
     outcome = if is_new { "published" } else { "no change from" }

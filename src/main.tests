@@ -882,6 +882,45 @@ test "a saved version's listed words keep the meaning that they had" with scenar
   replay(accents_store, accents_session)
 }
 
+test "publishing a saved version's file again gives searches the terms that terms shows"
+    with scenarios {
+  with_saved_store(accents_store, () => {
+    _ = sift(each("status s", "reindex s"))
+    write_file("same", sift("rules s"))
+    expect sift("preview s same").contains("inscripción -> inscripcion")
+    expect sift("publish s same").starts_with("published rules v3\n")
+    expect sift("publish s same").starts_with("no change from rules v3\n")
+    expect found("inscripciones") == "escuela" and found("más") == "renta"
+
+    _ = sift("reindex s")
+    expect found("inscripción") == "escuela" and found("más") == ""
+    for word in ["más", "país", "inscripciones"] {
+      expect sift("search s {word} --language es --explain")
+        .starts_with("rules v3  es  {sift("terms same es {word}")}")
+    }
+
+    expect sift("verify s") == "every segment matches a fresh index of its documents\n"
+  })
+}
+
+test "publishing a saved version's file again reindexes just the documents that it changes"
+    with scenarios {
+  with_saved_store(accents_store, () => {
+    _ = sift("reindex s")
+    write_file("same", sift("rules s"))
+    expect sift("publish s same")
+      == "published rules v3\nleft to do: 2 documents to reindex, 1 stale segment to clear\n"
+  })
+}
+
+test "publishing a saved version's file again does nothing if replace changes none of its lists"
+    with scenarios {
+  with_saved_store(saved_store, () => {
+    write_file("same", sift("rules s"))
+    expect sift("publish s same").starts_with("no change from rules v2\n")
+  })
+}
+
 fn with_saved_store(store_files: [(Str, [u8])], scene: fn()) {
   with_files(() => {
     _ = sift("init s v1")  // This makes the empty folder, which git doesn't keep.

@@ -25,6 +25,11 @@ pub fn Rules.terms(self, language: Language, word: Str) -> List<Text> {
   if @tables.get(language) is some(table) { table.terms(word) } else { Table {}.terms(word) }
 }
 
+// One text can have two meanings, if an earlier build saved it.
+pub fn Rules.is_same_as(self, other: Rules) -> Bool {
+  @file.source == other.file.source and @tables == other.tables
+}
+
 pub table Mistake   | message: Str {
   lone_return       | "a carriage return needs a line feed after it"
   bad_heading       | "expected language tags in brackets, as in [en] or [pt pt-br]"
