@@ -163,6 +163,135 @@ test "a word that's cut has the terms of its parts, in order" (
   expect broken.terms("es", word) == unbroken.terms("es", word)
 }
 
+test "a listed word is folded, and then replaced once and in order" {
+  (lines, word, expected) = each(
+    ("replace á = a\nignore MA\u{301}S", "mas,más", ""),
+    ("replace a = b\nsplit x = a\nreplace b = c", "x", "c"),
+    ("replace b = c\nsplit x = a\nreplace a = b", "x", "b"),
+    ("replace a = aa\nsplit xa = ya\nending s = a", "xa,forms", "yaa formaa"),
+    ("replace x = e\nsplit y = x\u{301}", "y,x\u{301}", "e\u{301} e\u{301}"),
+    ("replace á = a\nignore e-máil", "e-mail", "e mail"),
+    ("replace á = a\nending s = á\nending s = a", "forms", "forma"),
+  )
+
+  expect parse("[en]\n{lines}").terms("en", word).join(" ") == expected
+}
+
+test "replace doesn't touch the items of break, join, replace or min-stem" {
+  (lines, word, expected) = each(
+    ("replace † = x\nbreak †", "a†bxc", "a bxc"),
+    ("replace ’ = '\njoin ’", "a’b", "a b"),
+    ("replace - =\njoin -\nbreak -", "a-b", "a b"),
+    ("replace a = b\nreplace a = c\nreplace d = a", "abd", "bba"),
+    ("replace 2 = 9\nmin-stem 2\nending s", "gas", "ga"),
+  )
+
+  expect parse("[en]\n{lines}").terms("en", word).join(" ") == expected
+}
+
+test "the first bad line is judged by every good replace line, and by no bad one" {
+  (later, expected) = each(
+    ("strip s\nreplace ь =", 2),
+    ("replace a\n  replace ь =", 2),
+    ("[uk\n[ru]\nreplace ь =", 2),
+    ("[uk\nreplace ь =", 3),
+    ("[uk]\r \nreplace ь =", 3),
+    ("replace ь = # soft", 3),
+    ("replace ь", 3),
+    ("replaces ь =", 3),
+  )
+
+  expect parse("[ru]\nending ь\n{later}") fails InvalidRule { line_number, .. }
+    and line_number == expected
+}
+
+table Letters | text: Str {
+  a           | "a"
+  accent      | "á"
+  b           | "b"
+  ab          | "ab"
+  b_accent    | "bá"
+}
+
+table Heading | tags: Str {
+  spanish     | "es"
+  portuguese  | "pt"
+  both        | "es pt"
+}
+
+type Keyword = replace | word | split | ignore | keep | ending
+
+// A heading and one rule.
+data Section { heading: Heading, keyword: Keyword, word: Letters, result: Letters? }
+
+type Sections = List<Section> where it.size <= 8
+
+fn Section.words(self) -> List<Text> {
+  match (@keyword, @result) {
+    (:replace | :split | :ending, some(result)) => [@word.text, result.text]
+    (:split, none) => [@word.text, "c"]
+    else => [@word.text]
+  }
+}
+
+fn Section.with_words(self, words: [Text]) -> Text {
+  equals = if @keyword is :replace | :split | :ending { "=" } else { "" }
+  "[{@heading.tags}]\n{@keyword.name} {words[0]} {equals} {words[1..].join(" ")}\n"
+}
+
+fn respell_by_hand(word: Str, tag: Language, sections: [Section]) -> Text {
+  var spelling: Text = word
+  for section in sections {
+    if section.keyword is :replace and section.heading.tags.contains(tag) {
+      spelling = spelling.replace(section.word.text, section.result?.text else "")
+    }
+  }
+
+  spelling
+}
+
+// The file that a translator had to write for one language, when listed words were only folded.
+// Lines keep their numbers, and one with an emptied word is a mistake.
+fn file_by_hand(tag: Language, sections: [Section]) -> RuleFile {
+  written = sections.map(section => {
+    if not section.heading.tags.contains(tag) { return "\n\n" }
+    if section.keyword is :replace { return section.with_words(section.words()) }
+
+    words = section.words().map(word => respell_by_hand(word, tag, sections))
+    if words.has("") { "\nmistake\n" } else { section.with_words(words) }
+  })
+
+  RuleFile { source: written.join(""), respells_lists: false }
+}
+
+test "a file has the tables, or the first bad line, that respelling its lists by hand gives" (
+  others: Sections,
+  replacements: [(Section, u8); 3],
+) {
+  var sections: List<Section> = others
+  for (section, at) in replacements {
+    sections.insert(Int(at) % (sections.size + 1), Section { ..section, keyword: :replace })
+  }
+
+  var expected = Tables(), bad_lines = List<Int>()
+  tags: List<Language> = ["es", "pt"]
+  for tag in tags {
+    by_hand = parse_saved(file_by_hand(tag, sections)) catch InvalidRule { line_number, .. } {
+      bad_lines.push(line_number)
+      continue
+    }
+
+    if by_hand.tables.get(tag) is some(table) { expected[tag] = table }
+  }
+
+  written = sections.map(section => section.with_words(section.words())).join("")
+  if bad_lines.min() is some(first) {
+    expect parse(written) fails InvalidRule { line_number, .. } and line_number == first
+  } else {
+    expect parse(written).tables == expected
+  }
+}
+
 test "a mistake is reported with its line" {
   (line, expected) = each(
     ("\r", Mistake.lone_return),

@@ -36,6 +36,7 @@ pub table SampleRule | lines: Str {
   compound           | "[en]\nsplit childcare = child care"
   dictionary         | "[en es]\nword 住房"
   accents            | "[en es]\nreplace é = e"
+  keep_cafes         | "[en es]\nkeep cafés"
   no_hyphens         | "[es]\nreplace - ="
   long_stems         | "[en]\nmin-stem 5"
   unused             | "[en]\nignore whom"
