@@ -68,7 +68,7 @@ pub fn Table.terms(self, word: Str) -> List<Text> {
   unicode.split_where(word, c => @breaks.has(c)).flat_map(part => @unbroken_terms(part))
 }
 
-// Both a text's words and the table's listed words go through this, once they're normalized.
+// Applies each replacement once, in order, to a word that's been normalized.
 pub fn Table.respell(self, take word: Text) -> Text {
   for (letters, replacement) in @replacements { word = word.replace(letters, replacement) }
   word

@@ -3,6 +3,7 @@ import bytes { Bytes }
 import unicode
 import ./analysis { Table }
 import ./language { Language }
+import ./respeller { Respeller }
 
 // Rule files are numbered in the order that they're published.
 pub type Version = Int where it >= 1
@@ -19,6 +20,7 @@ pub RuleFile is Bytes { is_saved = true }
 pub type Rules { pub readonly file: RuleFile, tables: Tables }
 
 type Tables = Map<Language, Table>
+type Respellers = Map<Language, Respeller>
 
 // A language with no table is only split at signs and folded to lower case.
 pub fn Rules.terms(self, language: Language, word: Str) -> List<Text> {
@@ -63,10 +65,10 @@ type Origin = draft | saved
 
 fn parse_file(file: RuleFile, origin: Origin) -> Rules {
   lines = file.source.trim_prefix("\u{FEFF}").lines()
-  spellings = if file.respells_lists { parse_replacements(lines, origin) } else { Tables() }
+  respellers = if file.respells_lists { parse_replacements(lines, origin) } else { Respellers() }
   var tables = Tables(), languages = List<Language>()
   for index, line in lines {
-    add_line(edit tables, line, origin, spellings, edit languages) catch mistake {
+    add_line(edit tables, line, origin, respellers, edit languages) catch mistake {
       fail InvalidRule { line_number: index + 1, mistake }
     }
   }
@@ -76,7 +78,7 @@ fn parse_file(file: RuleFile, origin: Origin) -> Rules {
 
 // Reads just the `replace` lines, since they count for the words above them too. A mistake is left
 // for the full reading, which may find an earlier one.
-fn parse_replacements(lines: [Str], origin: Origin) -> Tables {
+fn parse_replacements(lines: [Str], origin: Origin) -> Respellers {
   var tables = Tables(), languages = List<Language>()
   for line in lines {
     trimmed = unicode.trim(line)
@@ -86,19 +88,18 @@ fn parse_replacements(lines: [Str], origin: Origin) -> Tables {
       continue
     }
 
-    add_line(edit tables, line, origin, Tables(), edit languages) catch _ {}
+    add_line(edit tables, line, origin, Respellers(), edit languages) catch _ {}
   }
 
-  tables
+  Map.of(tables.keys(), tag => (tag, Respeller.of(tables[tag])))
 }
 
-// Listed words go through the replacements in `spellings`. `languages` are those of the latest
-// heading.
+// `languages` are those of the latest heading.
 fn add_line(
   edit tables: Tables,
   untrimmed: Str,
   origin: Origin,
-  spellings: Tables,
+  respellers: Respellers,
   edit languages: List<Language>,
 ) {
   if origin is :draft and untrimmed.has('\r') { fail Mistake.lone_return }
@@ -115,8 +116,8 @@ fn add_line(
   rule = parse_rule(line, origin)
   for tag in languages {
     edit table = tables.get_or_insert(tag, Table {})
-    if rule.lists_words() and spellings.get(tag) is some(spelling) {
-      add_rule(edit table, rule.respelled(spelling))
+    if rule.lists_words() and respellers.get(tag) is some(respeller) {
+      add_rule(edit table, rule.respelled(respeller))
     } else {
       add_rule(edit table, rule)
     }
@@ -164,16 +165,16 @@ fn normalize_all(fields: [Str]) -> List<Text> {
 
 fn Rule.lists_words(self) -> Bool { @keyword is "word" | "split" | "ignore" | "keep" | "ending" }
 
-fn Rule.respelled(self, spelling: Table) -> Rule {
+fn Rule.respelled(self, respeller: Respeller) -> Rule {
   Rule {
     keyword: @keyword,
-    words: respell_all(@words, spelling),
-    results: @results.map(results => respell_all(results, spelling)),
+    words: respell_all(@words, respeller),
+    results: @results.map(results => respell_all(results, respeller)),
   }
 }
 
-fn respell_all(listed: [Text], spelling: Table) -> List<Text> {
-  words = listed.map(word => spelling.respell(word))
+fn respell_all(listed: [Text], respeller: Respeller) -> List<Text> {
+  words = listed.map(word => respeller.respell(word))
   if words.has("") { fail Mistake.emptied_word }
   words
 }

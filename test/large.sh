@@ -74,3 +74,14 @@ copies() { cat fresh/segments/* | LC_ALL=C grep -acE "[^r]d(1000|$((count - 1)))
 test "$(copies)" = 2
 "$PROGRAM" compact fresh
 test "$(copies)" = 0
+
+# Every search reads the rule file, so a long list mustn't be tried against each replace line. That
+# would take minutes here, and these commands take well under a second.
+awk 'BEGIN {
+  print "[en]"
+  for (n = 0; n < 200000; n++) printf "ignore w%dq%dq\n", n, n % 30000
+  for (n = 0; n < 30000; n++) printf "replace q%dq = z%dz\n", n, n
+}' > long
+timeout 20 "$PROGRAM" init listed long
+echo '{"id":"a","language":"en","text":"rent"}' | timeout 20 "$PROGRAM" add listed -
+timeout 20 "$PROGRAM" search listed rent w7z7z w8q8q | grep -x '1 result'
