@@ -96,13 +96,25 @@ up. The line above lets `snap` find "SNAP™" and `500` find "$500²", and leave
 alone. Each part of a word is folded and goes through the other rules by itself, so no `replace`, `join`
 or `word` reaches across the cut.
 
+Spell listed words properly. Each word of a `word`, `split`, `ignore`, `keep` or `ending` line, on either
+side of `=`, is folded and then goes through its language's `replace` lines, once and in order, as a text's
+word does. So with `replace á = a`, `ignore más` and `ignore mas` both leave out "más" and "mas". All of
+the language's `replace` lines count, above or below the word and under a repeated heading, and under
+`[es pt]` each language uses its own. They don't touch the items of `break`, `join` or `replace`, and a
+listed word isn't cut at signs.
+
 `init`, `preview`, `publish` and `terms` refuse a file that has a mistake, and name the first bad line.
 That includes:
 - A comment after a rule. No word of a rule may begin with `#`, unless `join` lists it or `replace`
   looks for it, as in `join #` or `replace # = sharp`.
 - A carriage return that no line feed follows, even in a comment. Lines are counted by line feeds.
+- A listed word that `replace` leaves empty, on either side of `=`, as in `ending ь` with `replace ь =`.
+- Two endings, or two compounds, that come out the same while their results don't. The later line is named.
 
 A version that's already in a store keeps the meaning that it had, even if its file would now be refused.
+So in one that was saved before `replace` applied to listed words, they're still only folded. To bring it
+up to date, `publish` the same file again and `reindex`. That makes a new version only if `replace` changes
+its lists. Earlier builds can't read a version that this one has saved, and report it as damaged.
 
 ## What's proved, and what's tested
 
@@ -146,7 +158,8 @@ Only tested:
   with a slow model.
 - That segments, rules and the catalog read back, including finding a term in a segment's file. The
   stores that earlier builds saved, in test/saved, have to go on giving their answers.
-- Which rule files and ids are refused.
+- How a rule file is read, and which rule files and ids are refused. Generated files are compared with
+  ones whose lists a slow model has put through `replace`.
 - That `add`, `remove` and `publish` carry out just what was asked, that a valid command succeeds, and
   that `reindex` and `compact` come to an end.
 - That `init` overwrites no file of the user's, and that the cleanup frees the disk.
@@ -180,6 +193,10 @@ Memory also grows with the text in a segment, which holds up to 4,096 documents 
 with no `word` rules costs the most: 25 MB of it took 0.8 GB to add, and 1.2 GB to publish new rules for.
 A search keeps a count for each of its words in each document that has any, so 1,000 words over 100,000
 documents took 2 s and 0.9 GB.
+
+Every search reads the rule files that it needs. With 100,000 listed Chinese words and 3,000 `replace` lines
+it took 0.06 s, and with 100,000 Spanish compounds and 5 such lines 0.16 s. Putting the listed words through
+`replace` is about two thirds of that.
 
 Segments don't store where terms come, so a phrase reads each current document that has all of its terms,
 a segment's worth at a time. Among the 200,000, a phrase took 0.08 s if 131 documents had its words and

@@ -4,7 +4,8 @@
 // segment's vocabulary show which documents a rule change affects.
 import unicode
 
-// One language's rules. Everything in it but `breaks` has been through `normalize`.
+// One language's rules. Everything in it but `breaks` has been through `normalize`, and its listed
+// words through `replacements` too, unless an earlier build saved their file.
 pub data Table {
   breaks: Set<Char> = Set(),              // where a word is cut, before it's normalized
   replacements: List<(Text, Text)> = [],  // applied in order, anywhere in a word
