@@ -119,33 +119,35 @@ its lists. Earlier builds can't read a version that this one has saved, and repo
 ## What's proved, and what's tested
 
 The proofs compare the index with the documents' own texts, as src/model.stet reads them. They're
-about commands that succeed, and they suppose that a file reads back as it was saved (`files_hold` in
-src/store.stet).
+about commands that succeed. They suppose that the store was sound when the command began, that a file
+reads back as it was saved (`files_hold` in src/store.stet), and so that nobody replaces the store's
+folder while a command runs.
 
 Proved:
-- A segment's vocabulary has every original word, with its terms and exactly its documents, and its
-  postings count each document's terms exactly. That holds whether it was built or repacked.
-- Every command keeps the catalog right about the files: each segment is indexed by the rules that
-  read its queries, and its marked documents are exactly those that the latest rules read differently.
-- Publishing examines each segment's own vocabulary, and declares it current exactly when the new
-  rules give identical terms for all its words. It then has the terms that rebuilding would give.
-- At any point of a reindex, a search finds exactly the current documents whose text has the words
-  and phrases, by the rules of their segments, which the results name. It lists each once, best first,
-  up to the limit.
-- A phrase counts once for each place where it starts in the title or the text. A document has any
-  phrase that's a run of words from its text, unless its rules ignore them all.
-- A passage is made from the result's current text, by the rules that the result names.
-- The plan reindexes only marked documents, at most a segment's worth at a time, repacks nothing until
-  they're done, and ends exactly when every segment is current. The backlog has exactly the marked
-  documents and stale segments, and each step moves the documents that it reports. The report's last
-  line says that nothing is left exactly when its backlog has no stale segment.
+- A segment lists every original word of its documents, with the word's terms and exactly the documents
+  that have it. It counts each document's terms exactly. That holds whether it was built or repacked.
+- After every command, each segment is indexed by the rules that read its queries. The documents that
+  are marked as affected are exactly those that the latest rules read differently.
+- Publishing declares a segment current exactly when the new rules give identical terms for all its
+  original words. It then has the terms that rebuilding would give.
+- At any point of a reindex, a search finds exactly the current documents that have the words and
+  phrases, by the rules that each result names. It lists each once, best first, up to the limit.
+- A phrase counts once for each place where it starts in the title or the text. Any run of words from
+  a document's text is a phrase that it has, unless its rules ignore them all.
+- A result's passage is worked out from the current copy of its document, by the rules that the result
+  names. What the passage then shows is only tested.
+- The plan for a reindex picks only affected documents, at most a segment's worth at a time. It repacks
+  nothing until they're done, and ends exactly when every segment is current. That `reindex` follows the
+  plan is only tested, but each step is proved to move the documents that it reports.
+- The list of remaining work has exactly the affected documents and the stale segments. Given that list,
+  the report says "nothing left to do" exactly when no segment is stale.
 - Reindexing and merging keep each document's text, drop no document, and bring back no removed or
   replaced copy.
-- Two stores with the same documents and latest rules, in which every segment is current, give the
-  same results, scores, order and passages. So a finished index answers as a fresh one
-  (src/freshness.stet).
-- The cleanup goes by the catalog that was loaded or last saved, and never picks a segment that holds a
-  current document. The number for the next segment never goes down.
+- A finished index answers as a fresh one with the same documents and latest rules: the results, scores,
+  order and passages are the same (src/freshness.stet). The same rule file isn't always the same rules.
+  If an earlier build saved the latest version, publish its file again first (see "Rule files").
+- When unused files are cleared away, no segment is picked that holds a current document by the saved
+  catalog. A new segment never takes the number of an earlier one that the catalog has listed.
 
 Checked on every call: every block that's read has the right checksum, a document that's shown or
 moved has the id that the catalog expects there, a repacked segment's vocabulary has the latest rules'
@@ -160,9 +162,9 @@ Only tested:
   stores that earlier builds saved, in test/saved, have to go on giving their answers.
 - How a rule file is read, and which rule files and ids are refused. Generated files are compared with
   ones whose lists a slow model has put through `replace`.
-- That `add`, `remove` and `publish` carry out just what was asked, that a valid command succeeds, and
-  that `reindex` and `compact` come to an end.
-- That `init` overwrites no file of the user's, and that the cleanup frees the disk.
+- That `add`, `remove` and `publish` carry out just what was asked, that a search is given the options
+  that were typed, that a valid command succeeds, and that `reindex` and `compact` come to an end.
+- That `init` overwrites no file of the user's, and that unused files do get cleared away.
 - `preview`, `verify`, and the rest of what's printed.
 - Crashes, power cuts, failing disks and concurrent commands, by simulation.
 
