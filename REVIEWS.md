@@ -83,3 +83,88 @@ README.md or NOTES.md names each of these. I tried them, and they could hurt a u
 
 One more that isn't named, and loses nothing: a copy that drops empty folders, as git does, has no `queue/`.
 It can be searched, but a change fails with exit code 3 until that folder is made again.
+
+## 2027-01-08, second review, at 9c04b1a
+
+Three more bugs, and more gaps for the owner. I didn't retry the two bugs above, and no code has changed since.
+
+### What I tried
+These turned up nothing:
+- `preview`, `status`, `--passages` and `--explain` against a separate model, in 3,400 random histories with
+  many scripts and half-done reindexes: 9,700 previews and 35,000 searches. The model took each word's terms
+  from `terms`, so it couldn't judge a term that has spaces in it, as `split x = ﷺ` gives.
+- Odd paths, a store inside a store, a hard-linked copy, and input from a named pipe. A link that leads out
+  of a store's folder is refused.
+- Limits on file size and open files, closed or full streams, and rule files in Latin-1 or UTF-16.
+- 1,000 documents of 240 KB, words of 10 MB, a Chinese run of 2.8 MB, and 400,000 marks on one letter.
+
+### Bug 1: after `replace`, a word isn't found by the spelling that `terms` shows for it
+Input: Yoruba typed without its dots, as the ticket has Spanish typed without accents.
+
+    printf '[yo]\nreplace ẹ = e\nreplace ọ = o\nreplace ṣ = s\n' > yo.rules
+    sift init data yo.rules
+    echo '{"id":"job","language":"yo","text":"iṣẹ́"}' | sift add data -
+    sift terms yo.rules yo iṣẹ́ isé           # shows isé for both
+    sift search data isé
+
+Right answer: `job`. The table turns "iṣẹ́" into "isé", and everywhere else it makes no difference whether
+an accent is part of its letter or follows it.
+
+What it did: `0 results`, with the accent typed either way, and even with the document's own term pasted
+from `terms`. That term ends in U+0065 U+0301, and the query's in U+00E9, so a translator can't see why.
+- With `replace é = e` added at the end, published and reindexed, `search data ise` finds nothing either.
+- With `replace ọ = o` and `ignore wọ́n`, "wọ́n" is ignored but "wón" isn't. See rule 11 in NOTES.md.
+
+### Bug 2: `preview` and `publish` run out of memory on a Chinese store that's added in 0.2 GB
+Input: 200,000 Chinese documents (233 MB), made as for the first review's bug 2, with no `replace` line.
+The first rules are just `[zh]`. The draft adds the 20,000 `word` lines.
+
+| Command | Peak memory | Held to 4 GB, by `ulimit -d 4000000` |
+|-|-|-|
+| `add` | 0.2 GB | works |
+| `preview` | 9.8 GB | "The program ran out of memory", a stack trace, exit code 102 |
+| `publish` | 5.3 GB | the same, and the store is unchanged |
+| `reindex` of all 200,000, after that `publish` | 0.07 GB | not run |
+
+Once that's done, one more line, an `ignore` of the commonest word, takes 6.1 GB to preview and 3.1 GB to
+publish.
+
+Right answer: the rules can be published on a machine that does the rest with ease. README.md says that
+memory grows with the catalog and "with the text in a segment", and its worst figure is 1.2 GB. No segment
+here has over 5 MB of text. But `publish` grows with the whole store: 0.7, 1.4, 2.7 and 5.3 GB for 25,000,
+50,000, 100,000 and 200,000 documents.
+
+### Bug 3: `reindex` takes minutes if the documents came in many small `add`s
+Input: 200,000 English documents of 180 words, drawn from 20,000 with the nth word's weight 1/n. The first
+rules are just `[en]`. Publish an `ignore` of the 500th word, which affects 6,721 documents, and `reindex`.
+
+| How the same documents were added | `reindex` |
+|-|-|
+| One `add` | 8.6 s |
+| 2,000 `add`s of 100 | 174 s |
+| 2,000 `add`s, then `compact` (17 s) before the `publish` | 7.4 s |
+
+Right answer: seconds. README.md gives 14 s for a reindex that affects ten times as many documents in a store
+of this size. Nothing tells the user to compact first, and afterward is too late: the 174 s came after a
+`compact` that followed the `publish`, and left 1,933 segments.
+
+### Gaps, for the owner to decide
+I tried each of these, and they could hurt a user.
+- **A backup taken during a `reindex` can't be searched.** All ten `cp -r` copies that I made during one lacked a
+  segment file, and for two of them `cp` reported success. README.md says to copy a store whole, but not to
+  stop the writers first.
+- **A zero-width space hides a word.** `benefits` doesn't find "bene", U+200B, "fits". The code means that,
+  for Thai and Khmer, but NOTES.md says that invisible characters don't count.
+- **A `word` list can hide Chinese text.** With `word 住房 住房补贴 申请`, neither `住房` nor `"申请住房"` finds
+  "申请住房补贴". Nor do they find "申请住房" with a line end inside 住房, as in wrapped text.
+- **A Turkish capital hides its word.** `işsizlik` doesn't find "İşsizlik", though README.md says that words are
+  folded to lower case. `replace İ = i` mends it, and README.md could say so.
+- **`compact` can leave a removed document's text on disk, and doesn't say so.** After `publish`, `remove` and
+  `compact`, the text was still in its stale segment's file. That matters if it was removed for being private.
+- **`preview` of Chinese is too long to read.** It prints each changed run of text whole, with all its terms
+  before and after. For the one `ignore` line in bug 2, that was 707 MB.
+- **More slips in a rule file pass in silence.** A `word` line with `、` between its words, in place of spaces,
+  changes nothing. A `replace` that drops the combining accent U+0301 leaves "más" alone, however it's typed.
+- **A rare word beside a common phrase doesn't speed it up.** With a word that no document has, the search
+  took 6 s to find nothing, against 0.2 s with no quotes.
+- **A right-to-left mark, which is ordinary in Hebrew and Arabic, prints as `�`** in titles and passages.
