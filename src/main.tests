@@ -1078,3 +1078,52 @@ test "a command beside compact does what it would have done alone" with scenario
 fn in_both_stores(command: Str) -> (Text, Text) {
   (sift(command.replace("STORE", "s")), sift(command.replace("STORE", "t")))
 }
+
+const replaced = CommandResult {
+  exit_code: 3,
+  stderr: "sift: the store was replaced while this command ran\n",
+}
+
+fn on_disk<R>(work: fn() -> R fails io.Error) -> R {
+  scenarios.main_host().run_function(() => work() catch e { panic("{e}") })
+}
+
+fn files_in(folder: Str) -> Map<Text, List<u8>> {
+  on_disk(() => {
+    found = io.walk("./{folder}", _ => true).filter(entry => entry.stat.kind is :file)
+    Map.of(found, entry => (entry.name, io.read(entry.path)))
+  })
+}
+
+// As `cp -r FROM/. TO` does.
+fn copy_store(from: Str, to: Str) {
+  for name in ["queue", "rules", "segments"] {
+    on_disk(() => io.make_folders("./{to}/{name}", durable: false))
+  }
+
+  for name, contents in files_in(from) { write_file("{to}/{name}", contents) }
+}
+
+fn move(from: Str, to: Str) {
+  on_disk(() => io.rename("./{from}", "./{to}", durable: false))
+}
+
+test "a store that's restored while an add waits for input keeps its documents" with scenarios {
+  with_files(() => {
+    _ = sift("init s v1")
+    for id in ["a", "b", "c"] { add_text(id, "rent") }
+    copy_store("s", "backup")
+    _ = sift("remove s b c")
+
+    adding = scenarios.start_command("add s -")
+    expect adding.wait_for_exit(1s) is none
+    move("s", "mistaken")
+    move("backup", "s")
+    adding.type_text(food)
+    adding.close_input()
+
+    code = adding.wait_for_exit(1s)
+    expect found("rent") == "a b c"
+    expect code == replaced.exit_code and adding.stderr() == replaced.stderr
+  })
+}
