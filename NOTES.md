@@ -28,6 +28,8 @@ None.
 12. The terms that `terms` shows for a file are those that searches use, once that file is published and
     the reindex is done. That holds even if an earlier build had published the same file.
 13. In a language with no `replace` line, a listed word is only folded.
+14. A change is only saved to the store that it was worked out from. No command removes or overwrites the
+    files of a store that was put in its own store's place, within the limit in README.md's "Backups".
 
 ## Other rules
 - An original word is a run of characters between whitespace, exactly as it was written. No rule can
@@ -65,6 +67,7 @@ None.
   changes its lists. Either way it's checked like a new one. Any other text makes a new version, even in
   the middle of a reindex, and the remaining work is worked out afresh.
 - New documents always get the latest rules. Nothing is reindexed or merged until it's asked for.
+- A store that's moved away or deleted under a writer counts as replaced, even if nothing takes its place.
 - Writers take turns. A search doesn't wait for them.
 - A removed document's text stays on disk until its segment is vacated, by `reindex` or `compact`. If
   a reader is running then, the file stays until a later change.

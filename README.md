@@ -49,7 +49,26 @@ anywhere (U+061C, U+200E, U+200F, U+202A to U+202E, U+2066 to U+2069). A documen
 under such an id can still be found, shown and removed.
 
 The exit code is 1 for a refused request, 2 for a wrong command line, 3 for a file that can't be
-read or written, and 4 for a damaged store.
+read or written or a store that was replaced, and 4 for a damaged store.
+
+## Backups
+
+**Stop all writers before you copy or restore a store,** and copy it whole. The writers are `init`, `add`,
+`remove`, `publish`, `reindex` and `compact`. A copy that's made beside one may lack files, with no error.
+
+If a writer's store is replaced anyway, it fails with exit code 3, says so, and leaves the newcomer alone.
+The old store keeps whatever had been saved to it, which may be the whole change.
+- If another folder takes the store's place, by a move, a switched link, or deleting the folder and making it
+  again, the newcomer is safe at every instant. A search that has begun answers from the old folder, or fails
+  in the same way if its files have gone.
+- If files are copied into the store's own folder, as by `cp -r backup/. data`, a writer notices the new
+  `catalog`, which it checks just before it saves or removes each file. It can't notice, and may damage the
+  newcomer, before that file has been copied, or in the instant between a check and that save or removal.
+- Nor can it notice files that are copied in while it waits for its turn, or between two steps of `reindex` or
+  `compact`, unless they're from before its last step. They look like another writer's change, so it works
+  out its own change afresh from them.
+
+The store's own path may be a link, but no link inside its folder is followed.
 
 ## Phrases and passages
 
@@ -120,8 +139,8 @@ its lists. Earlier builds can't read a version that this one has saved, and repo
 
 The proofs compare the index with the documents' own texts, as src/model.stet reads them. They're
 about commands that succeed. They suppose that the store was sound when the command began, that a file
-reads back as it was saved (`files_hold` in src/store.stet), and so that nobody replaces the store's
-folder while a command runs.
+reads back as it was saved (`files_hold` in src/store.stet), and so that nobody copies other files into the
+store's folder while a command runs.
 
 Proved:
 - A segment lists every original word of its documents, with the word's terms and exactly the documents
@@ -166,7 +185,7 @@ Only tested:
   that were typed, that a valid command succeeds, and that `reindex` and `compact` come to an end.
 - That `init` overwrites no file of the user's, and that unused files do get cleared away.
 - `preview`, `verify`, and the rest of what's printed.
-- Crashes, power cuts, failing disks and concurrent commands, by simulation.
+- Crashes, power cuts, failing disks, concurrent commands and replaced stores, by simulation.
 
 ## Limits
 

@@ -2,7 +2,7 @@
 import bytes { Bytes }
 import crc
 
-const checksum_size = 4
+pub const checksum_size = 4
 
 // One of the store's files doesn't hold what was written to it.
 pub data Damaged { file: Text }

@@ -1,6 +1,5 @@
 // The sift command: reads its arguments and input files, and prints the answer.
 import cli
-import file_changes
 import io
 import system
 import ./backlog { Backlog, BatchSize }
@@ -15,12 +14,13 @@ import ./report
 import ./rules { InvalidRule, Rules, Version }
 import ./search
 import ./segment
-import ./store { FolderProblem, Store, files_hold }
+import ./store { FolderProblem, Store, Writer, files_hold }
+import ./store_folder { Replaced, StoreFolder }
 import ./verification { Inconsistent }
 
 // Whatever the command, the catalog that it saves is right about the files, if any that it loaded
 // was.
-claim before Store.save_catalog(saved) inside store.create, store.change {
+claim before Store.save_catalog(saved) inside store.create, Writer.change {
   every contents: Contents {
     if files_hold(contents)
         and (every store.load(_) returned loaded { contents.fits(loaded.catalog) }) {
@@ -30,7 +30,7 @@ claim before Store.save_catalog(saved) inside store.create, store.change {
 }
 
 // The cleanup goes by the catalog that's on the disk, and never by one that has yet to be saved.
-claim before Store.remove_unused_files(cleaned) inside store.change {
+claim before Store.remove_unused_files(cleaned) inside Writer.change {
   (last Store.save_catalog(saved) returned _ and identical(saved.catalog, cleaned.catalog))
     or (Store.save_catalog never called
       and any store.load(_) returned loaded { identical(loaded.catalog, cleaned.catalog) })
@@ -39,18 +39,20 @@ claim before Store.remove_unused_files(cleaned) inside store.change {
 // Only a version that's already in a store is let off the checks on a new rule file.
 claim never uses rules.parse_saved except [Store.rules]
 
-claim never uses io.save except [Store.save_catalog, Store.save_rules, Store.save_segment]
-claim never uses io.remove except [Store.remove_segment_file]
+claim never uses StoreFolder.save except [Store.save_catalog, Store.save_rules, Store.save_segment]
+claim never uses StoreFolder.remove except [Store.remove_segment_file, Store.remove_if_unfinished]
 claim never uses Store.remove_segment_file except [Store.remove_unused_files]
 
+// No file is saved or removed by its path, which may have come to lead to another store.
 claim never uses files except [
   files.read,
-  io.lock,
   io.make_folders,
-  io.save,
-  io.sync,
-  io.remove,
-  file_changes.remove_temps,
+  io.Folder.open_to_edit,
+  io.Folder.lock,
+  io.Folder.make_folders,
+  io.Folder.sync,
+  StoreFolder.save,
+  StoreFolder.remove,
 ]
 
 // A multilingual search store that stays searchable while its word rules change.
@@ -211,20 +213,21 @@ fn publish(folder: Path, draft: Rules) -> Text {
 
 // Each step is a change of its own, so other commands can run in between, and a stop loses little.
 fn reindex(folder: Path, options: ReindexOptions) -> Text {
-  var steps_taken = 0
+  var writer = Writer.open(folder), steps_taken = 0
   while options.steps != steps_taken {
-    step = store.change(folder, (edit opened) => maintenance.take_step(edit opened, options.batch))
+    step = writer.change((edit opened) => maintenance.take_step(edit opened, options.batch))
     io.write_stdout(report.step(step else break))
     steps_taken += 1
   }
 
-  store.view(folder, opened => report.remaining(Backlog.of(opened.catalog)))
+  writer.view(opened => report.remaining(Backlog.of(opened.catalog)))
 }
 
 fn compact(folder: Path) -> Text {
-  while store.change(folder, (edit opened) => maintenance.merge_once(edit opened)) {}
+  var writer = Writer.open(folder)
+  while writer.change((edit opened) => maintenance.merge_once(edit opened)) {}
 
-  count = store.view(folder, opened => opened.catalog.segments.size)
+  count = writer.view(opened => opened.catalog.segments.size)
   "the store has {count.with_noun("segment")}\n"
 }
 
@@ -270,6 +273,7 @@ fn main() -> u8 {
       Refusal(refusal) => report_error(1, refusal.message)
       FolderProblem(problem) => report_error(1, problem.message)
       io.Error(e) => report_error(3, "{e}")
+      Replaced(_) => report_error(3, "the store was replaced while this command ran")
       Inconsistent(found) => report_error(4, "segment {found.segment} {found.fault.message}")
       Damaged(damaged) => report_error(4, "{damaged.file} is damaged")
     }

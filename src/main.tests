@@ -1177,20 +1177,25 @@ fn Swap.carry_out(self, folder: Str) {
 fn expect_swap_is_harmless(arguments: Str, source: Str, swap: Swap) {
   copy_store(source, "alone")
   undisturbed = sift(arguments.replace("STORE", "alone"))
-  newcomer = files_in("other")
+  (before, newcomer) = (files_in(source), files_in("other"))
 
+  folder = "live"
+  real_folder = if swap is :link_switched { "live.real" } else { folder }
   var has_found_store = false, operation = 0
   loop {
     operation += 1
-    folder = "live{operation}"
+    for name in on_disk(() => io.list_names(".")) {
+      if name.starts_with(folder) { on_disk(() => io.remove_tree("./{name}", durable: false)) }
+    }
+
     swap.prepare(source, folder)
     (outcome, swapped) = sim.pause_at_file_operation(
       operation,
       1m,
       () => run_command(arguments.replace("STORE", folder)),
       _ => {
-        had_begun = files_in(folder) != files_in(source)
-        had_finished = files_in(folder).get("catalog") == files_in("alone").get("catalog")
+        had_begun = has_found_store or files_in(folder) != before
+        had_finished = read_file_bytes("{real_folder}/catalog") == read_file_bytes("alone/catalog")
         swap.carry_out(folder)
         (had_begun, had_finished)
       },
@@ -1199,7 +1204,7 @@ fn expect_swap_is_harmless(arguments: Str, source: Str, swap: Swap) {
     (had_begun, had_finished) = swapped else break
 
     // Until it has opened a folder, the newcomer is its own store.
-    has_found_store = has_found_store or had_begun or outcome == replaced
+    has_found_store = had_begun or outcome == replaced
     if not has_found_store { continue }
 
     expect files_in(folder) == newcomer

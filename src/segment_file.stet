@@ -73,10 +73,9 @@ pub spec fn reads_back(contents: Contents) -> Bool {
     })
 }
 
-pub fn open(path: Path, number: SegmentNumber) -> SegmentFile {
+pub fn open(take file: io.File, number: SegmentNumber) -> SegmentFile {
   claim if succeeds { result.number() == number }
 
-  file = io.open(path)
   extent = directory_extent(file) else fail Damaged { file: file.name }
   directory = read_block<Directory>(file, extent)
   if directory.number != number { fail Damaged { file: file.name } }

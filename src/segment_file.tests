@@ -5,7 +5,7 @@ with Fs, Disk, FileInfo, FileControl = FakeDisk.new()
 
 fn saved(built: Segment) -> SegmentFile {
   Fs.files["segment"] = encode(built, 1)
-  open("segment", 1)
+  open(io.open("segment"), 1)
 }
 
 test "a segment reads back" (given: List<SampleDocument>, lines: List<SampleRule>) {
@@ -49,7 +49,7 @@ test "every term and document is found, whichever block it's in" {
   expect ["de", "es"].all(tag => file.occurrences(tag, "common").is_empty())
 }
 
-fn read_back() -> Segment { open("segment", 1).read_all() }
+fn read_back() -> Segment { open(io.open("segment"), 1).read_all() }
 
 test "a changed byte or a short file is noticed" {
   whole = encode(segment.build([english("a", "rent help")], rules_of([]), 1), 1)
@@ -65,5 +65,5 @@ test "a changed byte or a short file is noticed" {
 
 test "one segment's file can't pass for another's" {
   _ = saved(segment.build([], rules_of([]), 1))
-  expect open("segment", 2) fails Damaged { .. }
+  expect open(io.open("segment"), 2) fails Damaged { .. }
 }

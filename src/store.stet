@@ -7,7 +7,6 @@
 //
 // Other files are saved before the catalog that names them, and removed only after one that
 // doesn't. So a crash leaves at worst some files that nothing names.
-import file_changes
 import file_trees
 import io
 import ./block { Damaged }
@@ -18,13 +17,18 @@ import ./review { Review }
 import ./rules { InvalidRule, RuleFile, Rules, Version }
 import ./segment { Segment, SegmentNumber, Slot }
 import ./segment_file { SegmentFile }
+import ./store_folder { Replaced, Stamp, StoreFolder }
 
 pub table FolderProblem | message: Str {
   not_a_store           | "there's no store in that folder"
   not_empty             | "a new store needs an empty folder"
 }
 
-pub type Store { folder: Path, pub readonly catalog: Catalog }
+pub type Store {
+  folder: read StoreFolder,
+  stamp: Stamp?,  // of the catalog that was last loaded or saved
+  pub readonly catalog: Catalog,
+}
 
 // All that's been saved and read so far agrees with `contents`. A proof can't see the disk, so it
 // assumes this.
@@ -39,82 +43,144 @@ pub spec fn files_hold(contents: Contents) -> Bool {
     and (every Store.rules(_, version) returned loaded { contents.has_rules(version, loaded) })
 }
 
-pub fn create(folder: Path, first_rules: Rules) {
-  io.make_folders(folder)
-  _writing = io.lock("{folder}/")
-  if not is_unused(folder) { fail FolderProblem.not_empty }
+pub fn create(path: Path, first_rules: Rules) {
+  io.make_folders(path)
+  folder = StoreFolder.open_to_edit(path)
+  folder.blaming_replacement(() => {
+    _writing = folder.files.lock()
+    if not is_unused(folder.files) { fail FolderProblem.not_empty }
 
-  for name in subfolders { io.make_folders("{folder}/{name}") }
-  store = Store { folder, catalog: Catalog() }
-  store.save_rules(1, first_rules)
-  store.save_catalog()
+    for name in subfolders { folder.files.make_folders(name) }
+    var store = Store { folder, stamp: none, catalog: Catalog() }
+    store.save_rules(1, first_rules)
+    store.save_catalog()
+    store.notice_replacement()
+  })
 }
 
 const subfolders: List<Text> = ["queue", "rules", "segments"]
 
 // Whether the folder has nothing but what an interrupted `create` leaves.
-fn is_unused(folder: Path) -> Bool {
-  io.walk(folder, below => subfolders.has(below)).all(entry => match entry.stat.kind {
+fn is_unused(files: io.Folder) -> Bool {
+  files.walk(enter: below => subfolders.has(below)).all(entry => match entry.stat.kind {
     :folder => subfolders.has(entry.name)
-    :file if entry.name == "rules/1" => is_saved_rules(entry.path)
+    :file if entry.name == rules_name(1) => has_first_rules(files)
     :file => file_trees.is_unfinished(entry.name.trim_prefix("rules/"))
     else => false
   })
 }
 
-fn is_saved_rules(path: Path) -> Bool {
-  _ = read_rule_file(path) catch Damaged { .. } { return false }
+fn has_first_rules(files: io.Folder) -> Bool {
+  _ = read_rule_file(files, 1) catch Damaged { .. } { return false }
   true
 }
 
 // Runs `work` on the store as it is now. Changes go on meanwhile, but `work` doesn't see them, and
 // they remove no file that it may need.
-pub fn view<R: Owned, E>(folder: Path, work: fn(Store) -> R fails E) -> R {
-  check_exists(folder)
-  _reading = io.lock("{folder}/segments/", shared: true)
-  work(load(folder))
+pub fn view<R: Owned, E>(path: Path, work: fn(Store) -> R fails E) -> R {
+  check_exists(path)
+  view_in(StoreFolder.open_to_read(path), work)
 }
 
-fn has_readers(folder: Path) -> Bool {
-  _alone = io.lock("{folder}/segments/", 0s) catch io.Error { reason: :busy, .. } { return true }
+fn view_in<R: Owned, E>(folder: StoreFolder, work: fn(Store) -> R fails E) -> R {
+  folder.blaming_replacement(() => {
+    _reading = folder.files.subfolder("segments").lock(shared: true)
+    work(load(folder))
+  })
+}
+
+fn has_readers(segments: io.Folder) -> Bool {
+  _alone = segments.lock(0s) catch io.Error { reason: :busy, .. } { return true }
   false
 }
 
-// Runs `work` with no other writer, and saves all that it did, or nothing if it fails.
-pub fn change<R, E>(folder: Path, work: fn(edit Store) -> R fails E) -> R {
-  check_exists(folder)
-  _writing = wait_for_turn(folder)
-  var store = load(folder)
-  store.clean_up()  // What earlier changes left may have filled the disk.
+// For a command that makes just one change.
+pub fn change<R: Owned, E>(path: Path, work: fn(edit Store) -> R fails E) -> R {
+  var writer = Writer.open(path)
+  writer.change(work)
+}
 
-  outcome = work(edit store)
-  store.catalog.drop_vacant_segments()
-  store.save_catalog()
-  store.clean_up()
+// Makes a command's changes, all to the same store.
+pub type Writer {
+  folder: StoreFolder,
+  // What its last change left. No command lowers these, so a catalog with less is an earlier copy.
+  version: Version = 1,
+  next_segment: SegmentNumber = 1,
+}
+
+pub fn Writer.open(path: Path) -> Writer {
+  check_exists(path)
+  Writer { folder: StoreFolder.open_to_edit(path) }
+}
+
+pub fn Writer.view<R: Owned, E>(self, work: fn(Store) -> R fails E) -> R { view_in(@folder, work) }
+
+// Runs `work` with no other writer, and saves all that it did, or nothing if it fails.
+pub fn Writer.change<R: Owned, E>(edit self, work: fn(edit Store) -> R fails E) -> R {
+  _writing = @folder.blaming_replacement(() => wait_for_turn(@folder.files))
+  var store = @folder.blaming_replacement(() => load(@folder))
+  if store.catalog.version < @version or store.catalog.next_segment < @next_segment {
+    fail Replaced {}
+  }
+
+  store.notice_replacement()
+  outcome = store.carry_out(work) catch failure {
+    store.notice_replacement()
+    fail failure
+  }
+
+  store.notice_replacement()
+  @version = store.catalog.version
+  @next_segment = store.catalog.next_segment
+  outcome
+}
+
+fn Store.carry_out<R, E>(edit self, work: fn(edit Store) -> R fails E) -> R {
+  @clean_up()  // What earlier changes left may have filled the disk.
+
+  outcome = work(edit self)
+  @catalog.drop_vacant_segments()
+  @save_catalog()
+  @clean_up()
   outcome
 }
 
 // Whoever is next holds the queue while it waits. Without that, a reindex would take the lock back
 // after each step, before a waiting writer had noticed that it was free.
-fn wait_for_turn(folder: Path) -> io.Lock {
-  _next_in_line = io.lock("{folder}/queue/")
-  io.lock("{folder}/")
+fn wait_for_turn(files: io.Folder) -> io.Lock {
+  _next_in_line = files.subfolder("queue").lock()
+  files.lock()
 }
 
-fn check_exists(folder: Path) {
-  if not io.exists("{folder}/catalog") { fail FolderProblem.not_a_store }
+fn check_exists(path: Path) {
+  if not io.exists("{path}/catalog") { fail FolderProblem.not_a_store }
 }
 
-fn load(folder: Path) -> Store {
-  path: Path = "{folder}/catalog"
-  Store { folder, catalog: block.decode<Catalog>(io.read(path), path.display()) }
+fn load(folder: StoreFolder) -> Store {
+  stamp = folder.stamp()  // This comes first, so that a catalog that arrives in between is noticed.
+  saved = folder.files.read("catalog")
+  Store { folder, stamp, catalog: block.decode<Catalog>(saved, folder.files.name_of("catalog")) }
 }
 
-fn Store.save_catalog(self) { io.save("{@folder}/catalog", block.encode(@catalog)) }
+fn Store.save_catalog(edit self) {
+  encoded = block.encode(@catalog)
+  @folder.save("catalog", encoded, @stamp)
+  saved = @folder.stamp() else fail Replaced {}
+  if saved.checksum != encoded.last_items(block.checksum_size) { fail Replaced {} }
+  @stamp = saved
+}
+
+// A replacement explains whatever else went wrong, but a check that can't be made hides nothing.
+fn Store.notice_replacement(self) {
+  @folder.check(@stamp) catch io.Error { .. } {}
+}
 
 // A change that's been made mustn't be reported as failed. The next one tries this again.
 fn Store.clean_up(self) {
-  @remove_unused_files() catch e { Log.line("sift: couldn't remove unused files: {e}") }
+  @remove_unused_files() catch io.Error(e) {
+    @notice_replacement()
+    Log.line("sift: couldn't remove unused files: {e}")
+  }
 }
 
 // Does nothing while there's a reader, which may be using an earlier catalog. One that starts later
@@ -122,51 +188,62 @@ fn Store.clean_up(self) {
 fn Store.remove_unused_files(self) {
   // No current document's segment is ever removed, and a power cut can't make it current again.
   claim before Store.remove_segment_file(_, number) {
-    io.sync returned _ and every _, home in @catalog.homes { home.segment != number }
+    io.Folder.sync returned _ and every _, home in @catalog.homes { home.segment != number }
   }
 
-  if has_readers(@folder) { return }
+  segments = @folder.files.subfolder("segments")
+  if has_readers(segments) { return }
 
-  _ = file_changes.remove_temps("{@folder}/segments")
-  unused = io.list_names("{@folder}/segments")
+  names = segments.list_names()
+  for name in names { @remove_if_unfinished(name) }
+  unused = names
     .filter_map(name => SegmentNumber.of(try name.to_int()))
     .filter(number => not @catalog.segments.has(number))
   if unused.is_empty() { return }
 
-  io.sync(@folder)  // Whoever saved this catalog may have been killed before it was durable.
+  @folder.files.sync()  // Whoever saved this catalog may have been killed before it was durable.
   for number in unused { @remove_segment_file(number) }
+  segments.sync()
 }
 
-fn Store.remove_segment_file(self, number: SegmentNumber) { io.remove(@segment_path(number)) }
+// It's this writer's turn, so no other is in the middle of a save.
+fn Store.remove_if_unfinished(self, name: Str) {
+  if file_trees.is_unfinished(name) { @folder.remove("segments/{name}", @stamp) }
+}
 
-fn Store.segment_path(self, number: SegmentNumber) -> Path { "{@folder}/segments/{number}" }
+fn Store.remove_segment_file(self, number: SegmentNumber) {
+  @folder.remove(segment_name(number), @stamp)
+}
 
-fn Store.rules_path(self, version: Version) -> Path { "{@folder}/rules/{version}" }
+fn segment_name(number: SegmentNumber) -> Text { "segments/{number}" }
+
+fn rules_name(version: Version) -> Text { "rules/{version}" }
 
 fn Store.save_rules(self, version: Version, published: Rules) {
-  io.save(@rules_path(version), block.encode(published.file))
+  @folder.save(rules_name(version), block.encode(published.file), @stamp)
 }
 
 pub fn Store.rules(self, version: Version) -> Rules {
-  path = @rules_path(version)
-  file = read_rule_file(path)
-  rules.parse_saved(file) catch InvalidRule { .. } { fail Damaged { file: path.display() } }
+  rules.parse_saved(read_rule_file(@folder.files, version)) catch InvalidRule { .. } {
+    fail Damaged { file: @folder.files.name_of(rules_name(version)) }
+  }
 }
 
-fn read_rule_file(path: Path) -> RuleFile {
-  saved = io.read(path)
-  block.decode<RuleFile>(saved, path.display()) catch Damaged { .. } {
+fn read_rule_file(files: io.Folder, version: Version) -> RuleFile {
+  name = rules_name(version)
+  saved = files.read(name)
+  block.decode<RuleFile>(saved, files.name_of(name)) catch Damaged { .. } {
     // Earlier builds saved just the text.
-    RuleFile { source: block.decode<Text>(saved, path.display()), respells_lists: false }
+    RuleFile { source: block.decode<Text>(saved, files.name_of(name)), respells_lists: false }
   }
 }
 
 pub fn Store.open_segment(self, number: SegmentNumber) -> SegmentFile {
-  segment_file.open(@segment_path(number), number)
+  segment_file.open(@folder.files.open(segment_name(number)), number)
 }
 
 pub fn Store.damaged_segment(self, number: SegmentNumber) -> Damaged {
-  Damaged { file: @segment_path(number).display() }
+  Damaged { file: @folder.files.name_of(segment_name(number)) }
 }
 
 // Reads a whole segment, whose current copies are in `slots`. Its checksums can be right though it
@@ -333,7 +410,7 @@ pub fn Store.publish(edit self, draft: Rules) {
 
 // Saves the segment, and makes it the home of its documents.
 pub fn Store.seal(edit self, built: Segment) {
-  claim before Catalog.admit(_, _) { io.save returned _ }
+  claim before Catalog.admit(_, _) { StoreFolder.save returned _ }
   claim every id, _ in old @catalog.homes { @catalog.homes.has(id) }
   claim @catalog.version == old @catalog.version
   claim every id: DocumentId {
@@ -370,7 +447,7 @@ pub fn Store.seal(edit self, built: Segment) {
 }
 
 fn Store.save_segment(self, number: SegmentNumber, sealed: Segment) {
-  io.save(@segment_path(number), segment_file.encode(sealed, number))
+  @folder.save(segment_name(number), segment_file.encode(sealed, number), @stamp)
 }
 
 // Returns false if there's no such document.

@@ -106,13 +106,14 @@ test "a power cut loses no document after a cleanup that followed a killed chang
   put("first")
 
   // This change is killed before it has synced its catalog's new name.
-  var killed = load("s")
+  folder = StoreFolder.open_to_edit("s")
+  var killed = load(folder)
   killed.seal(segment.build([english("a", "second")], rules_of([]), 1))
   killed.catalog.drop_vacant_segments()
   io.save("s/next", block.encode(killed.catalog))
   io.rename("s/next", "s/catalog", durable: false)
 
-  load("s").clean_up()
+  load(folder).clean_up()
   Disk.restart(each(0..10))
   expect view("s", opened => opened.documents(["a"]))["a"].text == "second"
 }
@@ -127,4 +128,44 @@ test "a waiting writer gets in between another's steps" {
   })
 
   expect finish_times[1] < 3s and finish_times[0] >= 11s
+}
+
+test "a writer stops if an earlier copy is put into the folder between its changes" {
+  create("s", rules_of([]))
+  earlier = io.read("s/catalog")
+  var writer = Writer.open("s")
+  if each(true, false) {
+    writer.change((edit opened) => opened.publish(rules_of([:plurals])))
+  } else {
+    writer.change((edit opened) => opened.seal(segment.build([english("a", "")], rules_of([]), 1)))
+  }
+
+  io.save("s/catalog", earlier)
+  expect writer.change((edit _) => {}) fails Replaced {}
+}
+
+test "a store that's copied into the folder is noticed, even if its catalog reads the same" {
+  create("s", rules_of([]))
+  create("other", rules_of([:plurals]))
+  expect change("s", (edit _) => {
+    io.copy_file("other/rules/1", "s/rules/1")
+    io.copy_file("other/catalog", "s/catalog")
+  }) fails Replaced {}
+}
+
+test "a reader goes on in its own store when another takes its place" {
+  create("s", rules_of([]))
+  put("first")
+  view("s", opened => {
+    io.rename("s", "old")
+    create("s", rules_of([]))
+    put("second")
+    expect opened.documents(["a"])["a"].text == "first"
+  })
+
+  expect view("s", opened => {
+    io.remove_tree("s")
+    io.rename("old", "s")
+    opened.documents(["a"])
+  }) fails Replaced {}
 }

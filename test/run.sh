@@ -25,3 +25,20 @@ expect_exit 2 search office/store
 expect_exit 3 add office/store missing
 echo junk >> office/store/segments/2
 expect_exit 4 search office/store form
+
+# A backup takes the store's place, in each usual way, while an add is reading its input. The blank
+# lines are more than a pipe holds, so the add has begun by the time that they've been written.
+document() { echo "{\"id\":\"$1\",\"language\":\"en\",\"text\":\"rent\"}"; }
+"$PROGRAM" init backup rules
+for id in a b c; do document $id | "$PROGRAM" add backup -; done
+for restore in 'mv data old; mv copy data' 'rm -r data; cp -r copy data' 'ln -sfn copy live' \
+    'cp -r copy/. data' 'rm -r data/*; cp -r copy/. data'; do
+  rm -rf data copy old live
+  cp -r backup data
+  cp -r backup copy
+  ln -s data live
+  "$PROGRAM" remove live b c
+  (yes '' | head -n 2000000; eval "$restore"; document z) | expect_exit 3 add live - 2> error
+  grep 'the store was replaced' error
+  diff -r backup live/
+done
