@@ -726,6 +726,17 @@ test "a damaged file is named" with scenarios {
   })
 }
 
+fn missing(file: Str) -> CommandResult {
+  CommandResult { exit_code: 4, stderr: "sift: {file} is missing, so the store is damaged\n" }
+}
+
+test "a segment's missing file is damage" with scenarios {
+  with_store(() => {
+    scenarios.remove_file("s/segments/1")
+    expect run_command(each("verify s", "search s forms")) == missing("s/segments/1")
+  })
+}
+
 // Swaps the first segment for that of another store, so that its checksums are right.
 fn swap_first_segment(other_rules: Str, other_guidance: Str) {
   write_file("other", other_rules)
