@@ -737,6 +737,60 @@ test "a segment's missing file is damage" with scenarios {
   })
 }
 
+test "a command reports a missing file as damage exactly when it would a garbled one"
+    with scenarios {
+  (lost, files) = each(
+    ("s/segments/1", "s/segments/1"),
+    ("s/segments/2", "s/segments/2"),
+    ("s/rules/1", "s/rules/1"),
+    ("s/rules/2", "s/rules/2"),
+    ("s/segments", "s/segments/1 s/segments/2 s/segments/3"),
+    ("s/rules", "s/rules/1 s/rules/2"),
+  )
+  command = each(
+    "add s food",
+    "remove s rent",
+    "show s food",
+    "list s",
+    "search s forms",
+    "preview s v1",
+    "publish s v1",
+    "reindex s",
+    "status s",
+    "compact s",
+    "verify s",
+    "rules s",
+    "rules s 1",
+  )
+
+  with_store(() => {
+    add_text("new", "rent")
+    _ = sift("publish s v2")
+    copy_store("s", "sound")
+    for file in files.words() { write_file(file, "garbled") }
+    garbled = run_command(command)
+
+    copy_store("sound", "s")
+    on_disk(() => io.remove_tree(system.any_path(lost)))
+    outcome = run_command(command)
+    if garbled.exit_code == 4 {
+      expect outcome == missing(garbled.stderr.words().list()[1])
+    } else {
+      // With no folder for segments, there's nothing to save one in, or for a reader to lock.
+      needs_folder = lost == "s/segments" and command != "remove s rent"
+      expect outcome.exit_code == if needs_folder { 3 } else { 0 }
+    }
+  })
+}
+
+test "a file that's there but can't be read isn't damage" with scenarios {
+  file = each("s/segments/1", "s/rules/1")
+  with_store(() => {
+    scenarios.main_host().edit_disk(disk => disk.denied.push(file))
+    expect run_command("verify s").exit_code == 3
+  })
+}
+
 // Swaps the first segment for that of another store, so that its checksums are right.
 fn swap_first_segment(other_rules: Str, other_guidance: Str) {
   write_file("other", other_rules)
