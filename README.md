@@ -49,7 +49,8 @@ anywhere (U+061C, U+200E, U+200F, U+202A to U+202E, U+2066 to U+2069). A documen
 under such an id can still be found, shown and removed.
 
 The exit code is 1 for a refused request, 2 for a wrong command line, 3 for a file that can't be
-read or written or a store that was replaced, and 4 for a damaged store.
+read or written or a store that was replaced, and 4 for a damaged store. It's damage if a command needs a
+segment or a rule version that the catalog lists, and its file is missing.
 
 ## Backups
 

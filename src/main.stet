@@ -14,7 +14,7 @@ import ./report
 import ./rules { InvalidRule, Rules, Version }
 import ./search
 import ./segment
-import ./store { FolderProblem, Store, Writer, files_hold }
+import ./store { FolderProblem, Missing, Store, Writer, files_hold }
 import ./store_folder { Replaced, StoreFolder }
 import ./verification { Inconsistent }
 
@@ -276,6 +276,7 @@ fn main() -> u8 {
       Replaced(_) => report_error(3, "the store was replaced while this command ran")
       Inconsistent(found) => report_error(4, "segment {found.segment} {found.fault.message}")
       Damaged(damaged) => report_error(4, "{damaged.file} is damaged")
+      Missing(lost) => report_error(4, "{lost.file} is missing, so the store is damaged")
     }
   }
 

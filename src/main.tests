@@ -774,7 +774,9 @@ test "a command reports a missing file as damage exactly when it would a garbled
     on_disk(() => io.remove_tree(system.any_path(lost)))
     outcome = run_command(command)
     if garbled.exit_code == 4 {
-      expect outcome == missing(garbled.stderr.words().list()[1])
+      warning = "sift: couldn't remove unused files: \"s/segments\": no such file or folder\n"
+      expect CommandResult { ..outcome, stderr: outcome.stderr.trim_prefix(warning) }
+        == missing(garbled.stderr.words().list()[1])
     } else {
       // With no folder for segments, there's nothing to save one in, or for a reader to lock.
       needs_folder = lost == "s/segments" and command != "remove s rent"

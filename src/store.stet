@@ -24,6 +24,9 @@ pub table FolderProblem | message: Str {
   not_empty             | "a new store needs an empty folder"
 }
 
+// A segment or a rule version that the catalog lists has no file.
+pub data Missing { file: Text }
+
 pub type Store {
   folder: read StoreFolder,
   stamp: Stamp?,  // of the catalog that was last loaded or saved
@@ -84,7 +87,12 @@ pub fn view<R: Owned, E>(path: Path, work: fn(Store) -> R fails E) -> R {
 
 fn view_in<R: Owned, E>(folder: StoreFolder, work: fn(Store) -> R fails E) -> R {
   folder.blaming_replacement(() => {
-    _reading = folder.files.subfolder("segments").lock(shared: true)
+    segments = folder.files.subfolder("segments") catch e {
+      if e.reason is :missing { _ = work(load(folder)) }  // If it needs a segment, this names it.
+      fail e
+    }
+
+    _reading = segments.lock(shared: true)
     work(load(folder))
   })
 }
@@ -231,7 +239,7 @@ pub fn Store.rules(self, version: Version) -> Rules {
 
 fn read_rule_file(files: io.Folder, version: Version) -> RuleFile {
   name = rules_name(version)
-  saved = files.read(name)
+  saved = open_listed(files, name).read_all()
   block.decode<RuleFile>(saved, files.name_of(name)) catch Damaged { .. } {
     // Earlier builds saved just the text.
     RuleFile { source: block.decode<Text>(saved, files.name_of(name)), respells_lists: false }
@@ -239,7 +247,13 @@ fn read_rule_file(files: io.Folder, version: Version) -> RuleFile {
 }
 
 pub fn Store.open_segment(self, number: SegmentNumber) -> SegmentFile {
-  segment_file.open(@folder.files.open(segment_name(number)), number)
+  segment_file.open(open_listed(@folder.files, segment_name(number)), number)
+}
+
+fn open_listed(files: io.Folder, name: Str) -> io.File {
+  files.open(name) catch io.Error { reason: :missing, .. } {
+    fail Missing { file: files.name_of(name) }
+  }
 }
 
 pub fn Store.damaged_segment(self, number: SegmentNumber) -> Damaged {
