@@ -989,6 +989,15 @@ test "publishing a saved version's file again does nothing if replace changes no
   })
 }
 
+// This one was saved before accents joined their letters after `replace`. Its first rule file has
+// no such line, its second would now be refused, and its third would give other terms.
+const tones_store = embed "../test/saved/tones/store/"
+const tones_session: [u8] = embed "../test/saved/tones/session.txt"
+
+test "a saved version's replace lines keep the meaning that they had" with scenarios {
+  replay(tones_store, tones_session)
+}
+
 fn with_saved_store(store_files: [(Str, [u8])], scene: fn()) {
   with_files(() => {
     _ = sift("init s v1")  // This makes the empty folder, which git doesn't keep.

@@ -1,0 +1,3 @@
+‚2cnO[yo]
+ignore ni
+G–Ë

@@ -1,0 +1,6 @@
+�2cnXD[yo]
+replace ẹ = e
+replace ọ = o
+replace ṣ = s
+ignore wọ́n
+]�c
