@@ -200,6 +200,39 @@ test "a search uses the listed words as replace leaves them, and rules prints th
   })
 }
 
+const yoruba_rules = "[yo]\nreplace ẹ = e\nreplace ọ = o\nreplace ṣ = s\nignore wọ́n\n"
+
+const yoruba_job = `{"id":"job","language":"yo","text":"Wọ́n ń wá iṣẹ́"}`
+
+test "a word is found by the spelling that replace gives it" with scenarios {
+  with_files(() => {
+    write_file("yo", yoruba_rules)
+    expect sift("terms yo yo iṣẹ́ isé ise\u{301} ise wọ́n wón won") == """
+      iṣẹ́: isé
+      isé: isé
+      ise\u{301}: isé
+      ise: ise
+      wọ́n: (ignored)
+      wón: (ignored)
+      won: won
+
+      """
+
+    expect sift("init s yo") == "made a store with rules v1\n"
+    _ = sift("add s -", yoruba_job)
+    expect sift(`search s 'wón "wá isé"' --passages`)
+      == "0.288  job  yo  rules v1\n  Wọ́n ń [wá] [iṣẹ́]\n1 result\n"
+  })
+}
+
+test "accents join their letters after each item of a replace line, from left to right"
+    with scenarios {
+  with_files(() => {
+    write_file("yo", "[yo]\nreplace ẹ é = e\nreplace ó ọ = o\nreplace ṣ = s\n")
+    expect sift("terms yo yo iṣẹ́ isé wọ́n wón") == "iṣẹ́: ise\nisé: ise\nwọ́n: wón\nwón: won\n"
+  })
+}
+
 test "documents are added, replaced and removed" with scenarios {
   with_store(() => {
     expect sift("show s food") == "{food}\n"
@@ -655,6 +688,14 @@ test "two endings that come out the same are refused if their results don't" wit
   expect_rules_refused(
     "[es]\nending ías = ía\nending ias = ia\nending ía = er\nending ia = o\nreplace í = i\n",
     5,
+    "an earlier line gives this word or ending another result",
+  )
+}
+
+test "two endings come out the same once their accents have joined their letters" with scenarios {
+  expect_rules_refused(
+    "[yo]\nreplace ẹ = e\nending ẹ́ = a\nending é = o\n",
+    4,
     "an earlier line gives this word or ending another result",
   )
 }
