@@ -1,4 +1,7 @@
-import ./samples { SampleRule, SampleWord, rules_of, source_of, text_of }
+import ./samples {
+  SampleLetter, SampleReplacements, SampleRule, SampleWord, rules_of, source_of, spelling_of,
+  text_of,
+}
 
 const source = """
   # A comment, and then a blank line.
@@ -175,6 +178,23 @@ test "a listed word is folded, and then replaced once and in order" {
   )
 
   expect parse("[en]\n{lines}").terms("en", word).join(" ") == expected
+}
+
+test "spellings that replace turns into the same letters and accents have the same terms" (
+  replacements: SampleReplacements,
+  words: List<[SampleLetter; 3]>,
+) {
+  lines = replacements.map(line => line.texts()).map(((from, to)) => "replace {from} = {to}\n")
+  written = "[yo]\n{lines.join("")}"
+  rules = parse(written)
+  for word in words.map(letters => "o{spelling_of(letters)}") {
+    // Each term is just what folding makes of its letters and accents, typed one by one.
+    terms = rules.terms("yo", word)
+    listed = parse("{written}split q = {word}").terms("yo", "q")
+    for term in terms + listed { expect term == analysis.normalize(unicode.nfd(term)) }
+
+    expect rules.terms("yo", unicode.nfd(word)) == terms
+  }
 }
 
 test "replace doesn't touch the items of break, join, replace or min-stem" {

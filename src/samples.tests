@@ -42,6 +42,36 @@ pub table SampleRule | lines: Str {
   unused             | "[en]\nignore whom"
 }
 
+// Characters of every size, and of each kind that Unicode joins or reorders.
+pub table SampleLetter | text: Str {
+  plain                | "e"
+  other                | "x"
+  accented             | "é"
+  dotted               | "ẹ"
+  acute                | "\u{301}"
+  dot_below            | "\u{323}"
+  consonant            | "\u{1100}"
+  vowel                | "\u{1161}"
+  syllable             | "가"
+  final                | "\u{11A8}"
+  live                 | "住"
+  position             | "位"
+  rare                 | "𠀀"
+}
+
+pub fn spelling_of(letters: [SampleLetter]) -> Text { letters.map(letter => letter.text).join("") }
+
+pub type FewLetters = List<SampleLetter> where it.size <= 2
+
+pub data SampleReplacement { first: SampleLetter, rest: FewLetters, by: FewLetters }
+
+// Each one can double a word's size.
+pub type SampleReplacements = List<SampleReplacement> where it.size <= 10
+
+pub fn SampleReplacement.texts(self) -> (Text, Text) {
+  (@first.text + spelling_of(@rest), spelling_of(@by))
+}
+
 pub data SampleDocument { language: SampleLanguage, title: SampleWord?, words: List<SampleWord> }
 
 pub fn text_of(words: [SampleWord]) -> Text { words.map(word => word.text).join(" ") }
