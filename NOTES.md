@@ -30,6 +30,8 @@ None.
 13. In a language with no `replace` line, a listed word is only folded.
 14. A change is only saved to the store that it was worked out from. No command removes or overwrites the
     files of a store that was put in its own store's place, within the limit in README.md's "Backups".
+15. Spellings that `replace` turns into the same letters and accents have the same terms, however those
+    accents were typed. By rule 7, that leaves out a version that was saved before accents were joined again.
 
 ## Other rules
 - An original word is a run of characters between whitespace, exactly as it was written. No rule can
@@ -63,9 +65,9 @@ None.
   line that's bad itself, or is under a bad heading, counts for no language.
 - `break #` is refused as a comment. A comment after `join` is read as more signs, and is refused if it
   has a word that's longer than one.
-- Publishing the latest rule file again does nothing, unless an earlier build saved it and `replace` now
-  changes its lists. Either way it's checked like a new one. Any other text makes a new version, even in
-  the middle of a reindex, and the remaining work is worked out afresh.
+- Publishing the latest rule file again does nothing, unless an earlier build saved it without joining
+  accents and it has a `replace` line. Either way it's checked like a new one. Any other text makes a new
+  version, even in the middle of a reindex, and the remaining work is worked out afresh.
 - New documents always get the latest rules. Nothing is reindexed or merged until it's asked for.
 - A store that's moved away or deleted under a writer counts as replaced, even if nothing takes its place.
 - Writers take turns. A search doesn't wait for them.

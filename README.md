@@ -116,6 +116,9 @@ up. The line above lets `snap` find "SNAP™" and `500` find "$500²", and leave
 alone. Each part of a word is folded and goes through the other rules by itself, so no `replace`, `join`
 or `word` reaches across the cut.
 
+After each replacement, with a line's items taken left to right, accents join their letters again as in
+folding. So `replace ẹ = e` turns "ẹ́" into "é", which a later `replace é = e` turns into "e".
+
 Spell listed words properly. Each word of a `word`, `split`, `ignore`, `keep` or `ending` line, on either
 side of `=`, is folded and then goes through its language's `replace` lines, once and in order, as a text's
 word does. So with `replace á = a`, `ignore más` and `ignore mas` both leave out "más" and "mas". All of
@@ -132,9 +135,10 @@ That includes:
 - Two endings, or two compounds, that come out the same while their results don't. The later line is named.
 
 A version that's already in a store keeps the meaning that it had, even if its file would now be refused.
-So in one that was saved before `replace` applied to listed words, they're still only folded. To bring it
-up to date, `publish` the same file again and `reindex`. That makes a new version only if `replace` changes
-its lists. Earlier builds can't read a version that this one has saved, and report it as damaged.
+So in one that was saved before `replace` applied to listed words, they're still only folded. And in one
+from before accents were joined again, they stay apart. To bring it up to date, `publish` the same file again
+and `reindex`. That makes a new version, once, if the file has a `replace` line. Earlier builds can't read a
+version that this one has saved, and report it as damaged.
 
 ## What's proved, and what's tested
 

@@ -9,6 +9,7 @@ import unicode
 pub data Table {
   breaks: Set<Char> = Set(),              // where a word is cut, before it's normalized
   replacements: List<(Text, Text)> = [],  // applied in order, anywhere in a word
+  rejoins_accents: Bool = true,           // after each of those
   joiners: Set<Char> = Set(),             // signs that don't split a word
   dictionary: Dictionary = Dictionary {},
   compounds: Map<Text, List<Text>> = Map(),
@@ -71,8 +72,18 @@ pub fn Table.terms(self, word: Str) -> List<Text> {
 
 // Applies each replacement once, in order, to a word that's been normalized.
 pub fn Table.respell(self, take word: Text) -> Text {
-  for (letters, replacement) in @replacements { word = word.replace(letters, replacement) }
+  for (letters, replacement) in @replacements {
+    word = replace_letters(word, letters, replacement, @rejoins_accents)
+  }
+
   word
+}
+
+pub fn replace_letters(take word: Text, letters: Str, by: Str, rejoins_accents: Bool) -> Text {
+  if not word.contains(letters) { return word }
+
+  replaced = word.replace(letters, by)
+  if rejoins_accents { unicode.nfc(replaced) } else { replaced }
 }
 
 fn Table.unbroken_terms(self, word: Str) -> List<Text> {

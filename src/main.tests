@@ -1022,11 +1022,12 @@ test "publishing a saved version's file again reindexes just the documents that 
   })
 }
 
-test "publishing a saved version's file again does nothing if replace changes none of its lists"
+test "publishing a saved version's file again makes one new version if it has a replace line"
     with scenarios {
   with_saved_store(saved_store, () => {
     write_file("same", sift("rules s"))
-    expect sift("publish s same").starts_with("no change from rules v2\n")
+    expect sift("publish s same").starts_with("published rules v3\n")
+    expect sift("publish s same").starts_with("no change from rules v3\n")
   })
 }
 
@@ -1037,6 +1038,29 @@ const tones_session: [u8] = embed "../test/saved/tones/session.txt"
 
 test "a saved version's replace lines keep the meaning that they had" with scenarios {
   replay(tones_store, tones_session)
+}
+
+test "publishing a saved version's file again joins its accents" with scenarios {
+  with_saved_store(tones_store, () => {
+    write_file("same", sift("rules s"))
+    expect sift("publish s same")
+      == "published rules v4\nleft to do: 3 documents to reindex, 2 stale segments to clear\n"
+    expect found("isé") == "plain"
+
+    _ = sift("reindex s")
+    expect found("isé") == "job plain" and found("oúnjé") == "help" and found("wón") == ""
+    expect sift("verify s") == "every segment matches a fresh index of its documents\n"
+  })
+}
+
+test "publishing a saved version's file again does nothing if it has no replace line"
+    with scenarios {
+  with_saved_store(tones_store, () => {
+    _ = sift("init t v1")
+    write_file("t/rules/1", read_file_bytes("s/rules/1") else panic("the store has this file"))
+    write_file("same", sift("rules t"))
+    expect sift("publish t same").starts_with("no change from rules v1\n")
+  })
 }
 
 fn with_saved_store(store_files: [(Str, [u8])], scene: fn()) {

@@ -7,6 +7,7 @@ import ./analysis { Table }
 
 pub type Respeller {
   replacements: List<(Text, Text)>,
+  rejoins_accents: Bool,
   // of the replacements that look for these letters, in order
   positions: Map<List<u8>, List<Size>>,
   sizes: Set<Size>,  // of those letters, in bytes
@@ -19,14 +20,19 @@ pub fn Respeller.of(table: Table) -> Respeller {
     sizes.add(letters.size)
   }
 
-  Respeller { replacements: table.replacements, positions, sizes }
+  Respeller {
+    replacements: table.replacements,
+    rejoins_accents: table.rejoins_accents,
+    positions,
+    sizes,
+  }
 }
 
 pub fn Respeller.respell(self, take word: Text) -> Text {
   var passed = 0
   while @next_match(word, passed) is some(position) {
     (letters, replacement) = @replacements[position]
-    word = word.replace(letters, replacement)
+    word = analysis.replace_letters(word, letters, replacement, @rejoins_accents)
     passed = position + 1
   }
 

@@ -12,7 +12,8 @@ pub type Version = Int where it >= 1
 // change to that meaning needs a field here.
 pub data RuleFile {
   source: Text,
-  respells_lists: Bool,  // whether listed words go through `replace`
+  respells_lists: Bool,           // whether listed words go through `replace`
+  rejoins_accents: Bool = false,  // whether accents join their letters after each replacement
 }
 
 pub RuleFile is Bytes { is_saved = true }
@@ -54,7 +55,7 @@ pub table Mistake   | message: Str {
 pub data InvalidRule { line_number: Int, mistake: Mistake }
 
 pub fn parse(source: Str) -> Rules {
-  parse_file(RuleFile { source, respells_lists: true }, :draft)
+  parse_file(RuleFile { source, respells_lists: true, rejoins_accents: true }, :draft)
 }
 
 // Earlier builds saved files that `parse` refuses. Those have to keep the meaning that they had,
@@ -65,7 +66,12 @@ type Origin = draft | saved
 
 fn parse_file(file: RuleFile, origin: Origin) -> Rules {
   lines = file.source.trim_prefix("\u{FEFF}").lines()
-  respellers = if file.respells_lists { parse_replacements(lines, origin) } else { Respellers() }
+  respellers = if file.respells_lists {
+    parse_replacements(lines, file, origin)
+  } else {
+    Respellers()
+  }
+
   var tables = Tables(), languages = List<Language>()
   for index, line in lines {
     add_line(edit tables, line, origin, respellers, edit languages) catch mistake {
@@ -73,12 +79,20 @@ fn parse_file(file: RuleFile, origin: Origin) -> Rules {
     }
   }
 
+  set_rejoining(edit tables, file)
   Rules { file, tables }
+}
+
+// A table with no replacements means the same either way, so it stays equal to a new one.
+fn set_rejoining(edit tables: Tables, file: RuleFile) {
+  for _, edit table in tables {
+    if not table.replacements.is_empty() { table.rejoins_accents = file.rejoins_accents }
+  }
 }
 
 // Reads just the `replace` lines, since they count for the words above them too. A mistake is left
 // for the full reading, which may find an earlier one.
-fn parse_replacements(lines: [Str], origin: Origin) -> Respellers {
+fn parse_replacements(lines: [Str], file: RuleFile, origin: Origin) -> Respellers {
   var tables = Tables(), languages = List<Language>()
   for line in lines {
     trimmed = unicode.trim(line)
@@ -91,6 +105,7 @@ fn parse_replacements(lines: [Str], origin: Origin) -> Respellers {
     add_line(edit tables, line, origin, Respellers(), edit languages) catch _ {}
   }
 
+  set_rejoining(edit tables, file)
   Map.of(tables.keys(), tag => (tag, Respeller.of(tables[tag])))
 }
 

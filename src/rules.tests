@@ -172,7 +172,7 @@ test "a listed word is folded, and then replaced once and in order" {
     ("replace a = b\nsplit x = a\nreplace b = c", "x", "c"),
     ("replace b = c\nsplit x = a\nreplace a = b", "x", "b"),
     ("replace a = aa\nsplit xa = ya\nending s = a", "xa,forms", "yaa formaa"),
-    ("replace x = e\nsplit y = x\u{301}", "y,x\u{301}", "e\u{301} e\u{301}"),
+    ("replace x = e\nsplit y = x\u{301}", "y,x\u{301}", "é é"),
     ("replace á = a\nignore e-máil", "e-mail", "e mail"),
     ("replace á = a\nending s = á\nending s = a", "forms", "forma"),
   )
@@ -231,6 +231,7 @@ table Letters | text: Str {
   b           | "b"
   ab          | "ab"
   b_accent    | "bá"
+  lone_accent | "\u{301}"
 }
 
 table Heading | tags: Str {
@@ -263,7 +264,7 @@ fn respell_by_hand(word: Str, tag: Language, sections: [Section]) -> Text {
   var spelling: Text = word
   for section in sections {
     if section.keyword is :replace and section.heading.tags.contains(tag) {
-      spelling = spelling.replace(section.word.text, section.result?.text else "")
+      spelling = unicode.nfkc(spelling.replace(section.word.text, section.result?.text else ""))
     }
   }
 
@@ -281,7 +282,7 @@ fn file_by_hand(tag: Language, sections: [Section]) -> RuleFile {
     if words.has("") { "\nmistake\n" } else { section.with_words(words) }
   })
 
-  RuleFile { source: written.join(""), respells_lists: false }
+  RuleFile { source: written.join(""), respells_lists: false, rejoins_accents: true }
 }
 
 test "a file has the tables, or the first bad line, that respelling its lists by hand gives" (
