@@ -1,0 +1,73 @@
+#!/usr/bin/env python3
+# Measures the built program, $PROGRAM, in an empty folder. Each check compares two runs, so it holds
+# on a slow machine too, and by processor time, so other scripts can run beside it.
+import collections, itertools, json, os, random, subprocess
+
+random.seed(1)
+Cost = collections.namedtuple("Cost", "seconds memory printed")
+
+
+def sift(*arguments):
+    with open("printed", "w") as printed:
+        child = subprocess.Popen([os.environ["PROGRAM"], *arguments], stdout=printed)
+    _, status, usage = os.wait4(child.pid, 0)
+    assert status == 0, arguments
+    return Cost(usage.ru_utime + usage.ru_stime, usage.ru_maxrss * 1024, os.path.getsize("printed"))
+
+
+def expect_about(times, cost, usual, what):
+    assert cost.seconds < 1.25 * times * usual.seconds + 0.2, (what, cost, usual)
+
+
+def write(name, lines):
+    with open(name, "w", encoding="utf-8") as file:
+        file.writelines(line + "\n" for line in lines)
+    return name
+
+
+def write_documents(language, texts, first_id=0):
+    documents = ({"id": f"d{n}", "language": language, "text": text} for n, text in enumerate(texts, first_id))
+    return write("documents", (json.dumps(document, ensure_ascii=False) for document in documents))
+
+
+# The nth word has the weight 1/n.
+weights = list(itertools.accumulate(1 / n for n in range(1, 20001)))
+simplified = [chr(0x4E00 + n) for n in range(3000)]
+traditional = [chr(0x6000 + n) for n in range(3000)]
+chinese_words = ["".join(random.choices(simplified, k=2)) for _ in weights]
+word_lines = [f"word {word}" for word in chinese_words]
+replace_lines = [f"replace {old} = {new}" for old, new in zip(traditional, simplified)]
+
+
+def chinese_texts(count):
+    for _ in range(count):
+        yield " ".join("".join(random.choices(chinese_words, cum_weights=weights, k=15)) + "。" for _ in range(12))
+
+
+store_names = (f"store{n}" for n in itertools.count())
+
+
+def new_store(rule_lines):
+    store = next(store_names)
+    sift("init", store, write("rules", rule_lines))
+    return store
+
+
+def reading_costs(lines, texts):
+    rule_lines = ["[zh]"] + word_lines + lines
+    store = new_store(rule_lines)
+    return {
+        "add": sift("add", store, write_documents("zh", texts)),
+        "phrase": sift("search", store, f'"{chinese_words[0]}{chinese_words[1]}"'),
+        "publish": sift("publish", store, write("draft", rule_lines + ["[en]", "ignore the"])),
+    }
+
+
+def check_long_replace_table():
+    texts = list(chinese_texts(3000))
+    usual = reading_costs([], texts)
+    for command, cost in reading_costs(replace_lines, texts).items():
+        expect_about(2, cost, usual[command], command)
+
+
+check_long_replace_table()
