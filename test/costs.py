@@ -63,11 +63,37 @@ def reading_costs(lines, texts):
     }
 
 
-def check_long_replace_table():
-    texts = list(chinese_texts(3000))
-    usual = reading_costs([], texts)
-    for command, cost in reading_costs(replace_lines, texts).items():
-        expect_about(2, cost, usual[command], command)
+def check_long_replace_tables():
+    plain = list(chinese_texts(2000))
+    to_traditional = str.maketrans("".join(simplified), "".join(traditional))
+    chains = [f"replace {chr(0x7000 + n)} = {traditional[n]}" for n in range(100)]
+    pairs = [f"replace {old}{old} = {new}" for old, new in zip(traditional[:100], simplified)]
+    for spacing in [" ", ""]:
+        texts = [text.replace(" ", spacing) for text in plain]
+        replaced = [text.translate(to_traditional) for text in texts]
+        usual = reading_costs([], texts)
+        for what, lines, given, times in [
+            ("no letter replaced", replace_lines, texts, 2),
+            ("every letter replaced", replace_lines, replaced, 3),
+            ("lines of other kinds too", chains + pairs + ["replace · ="] + replace_lines, replaced, 3),
+        ]:
+            for command, cost in reading_costs(lines, given).items():
+                expect_about(times, cost, usual[command], (what, spacing, command))
 
 
-check_long_replace_table()
+def check_very_long_words():
+    accented = [f"replace {chr(0x1EA1 + 2 * n)} = e" for n in range(40)]
+    for what, lines, word in [
+        ("Chinese", replace_lines, "".join(random.choices(traditional, k=300_000))),
+        ("ASCII", replace_lines, "x" * 2_000_000),
+        ("marks", replace_lines, traditional[0] + "\u0301" * 300_000),
+        ("dropped letters", [f"replace {old} =" for old in traditional], "".join(traditional) * 3),
+        ("a few accents to join", accented, "".join(line[8] + "\u0301" + "é" * 30_000 for line in accented)),
+    ]:
+        usual = reading_costs([], [word])
+        for command, cost in reading_costs(lines, [word]).items():
+            expect_about(3, cost, usual[command], (what, command))
+
+
+check_long_replace_tables()
+check_very_long_words()
