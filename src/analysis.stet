@@ -3,14 +3,14 @@
 // A word's terms depend only on that word and the table, never on its neighbors. That's what lets a
 // segment's vocabulary show which documents a rule change affects.
 import unicode
+import ./respeller { Respeller }
 
 // One language's rules. Everything in it but `breaks` has been through `normalize`, and its listed
-// words through `replacements` too, unless an earlier build saved their file.
+// words through `respeller` too, unless an earlier build saved their file.
 pub data Table {
-  breaks: Set<Char> = Set(),              // where a word is cut, before it's normalized
-  replacements: List<(Text, Text)> = [],  // applied in order, anywhere in a word
-  rejoins_accents: Bool = true,           // after each of those
-  joiners: Set<Char> = Set(),             // signs that don't split a word
+  breaks: Set<Char> = Set(),  // where a word is cut, before it's normalized
+  respeller: Respeller = Respeller.of([]),
+  joiners: Set<Char> = Set(),  // signs that don't split a word
   dictionary: Dictionary = Dictionary {},
   compounds: Map<Text, List<Text>> = Map(),
   ignored: Set<Text> = Set(),
@@ -62,7 +62,9 @@ pub fn normalize(word: Str) -> Text {
     if c == zero_width_space or not unicode.is_default_ignorable(c) { visible.push_char(c) }
   }
 
-  unicode.nfkc(unicode.fold_full(unicode.nfkc(visible)))
+  plain = unicode.nfkc(visible)
+  folded = unicode.fold_full(plain)
+  if folded == plain { folded } else { unicode.nfkc(folded) }
 }
 
 pub fn Table.terms(self, word: Str) -> List<Text> {
@@ -70,25 +72,9 @@ pub fn Table.terms(self, word: Str) -> List<Text> {
   unicode.split_where(word, c => @breaks.has(c)).flat_map(part => @unbroken_terms(part))
 }
 
-// Applies each replacement once, in order, to a word that's been normalized.
-pub fn Table.respell(self, take word: Text) -> Text {
-  for (letters, replacement) in @replacements {
-    word = replace_letters(word, letters, replacement, @rejoins_accents)
-  }
-
-  word
-}
-
-pub fn replace_letters(take word: Text, letters: Str, by: Str, rejoins_accents: Bool) -> Text {
-  if not word.contains(letters) { return word }
-
-  replaced = word.replace(letters, by)
-  if rejoins_accents { unicode.nfc(replaced) } else { replaced }
-}
-
 fn Table.unbroken_terms(self, word: Str) -> List<Text> {
   var terms = List<Text>()
-  spelling = @respell(normalize(word))
+  spelling = @respeller.respell(normalize(word))
   for piece in @pieces(spelling) {
     if @compounds.get(piece) is some(parts) {
       for part in parts { @add_term(part, edit terms) }

@@ -20,7 +20,12 @@ test "a joiner holds only between two letters" {
 }
 
 test "replacements come first, and in order" {
-  table = Table { replacements: [("’", "'"), ("'", ""), ("ñ", "n")] }
+  replacements = [("’", "'"), ("'", ""), ("ñ", "n")].map(((letters, by)) => respeller.Replacement {
+    letters,
+    by,
+  })
+
+  table = Table { respeller: Respeller.of(replacements) }
   expect terms_of(table, "NIÑO’s") == "ninos"
 }
 

@@ -1,42 +1,127 @@
-// Puts listed words through a table's replacements, with the same results as `Table.respell`.
+// Puts a word through a language's replacements, each once and in order.
 //
-// Every search reads the rule file, and a Chinese table may have thousands of replacements and a
-// whole dictionary. Trying each on every word would take seconds, so this looks them up by the
-// word's own letters. That only pays for short words, which a text's needn't be.
-import ./analysis { Table }
+// A Chinese table may have thousands, which is too many to try on every word. So the word is cut
+// into stretches that no replacement can reach across, which are mostly single letters, and the
+// replacements for each stretch are looked up by its own letters.
+import unicode
+import ./accents
+
+// Both have been normalized, and `letters` isn't empty.
+pub data Replacement { letters: Text, by: Text }
 
 pub type Respeller {
-  replacements: List<(Text, Text)>,
+  replacements: List<Replacement>,
   rejoins_accents: Bool,
   // of the replacements that look for these letters, in order
   positions: Map<List<u8>, List<Size>>,
   sizes: Set<Size>,  // of those letters, in bytes
+  // the base letters that a replacement may tie to the one before, as they are or once replaced
+  tied: Set<Int>,
 }
 
-pub fn Respeller.of(table: Table) -> Respeller {
+// With no more replacements than this, trying each is quicker than cutting a word up.
+const few_replacements = 64
+
+// In a word of more bytes than this, about this many can be tried in the time of one lookup.
+const long_word_size = 4096
+const tries_per_lookup = 256
+
+pub fn Respeller.of(
+  take replacements: List<Replacement>,
+  rejoins_accents: Bool = true,
+) -> Respeller {
   var positions = Map<List<u8>, List<Size>>(), sizes = Set<Size>()
-  for position, (letters, _) in table.replacements {
-    positions.get_or_insert(letters.bytes, []).push(position)
-    sizes.add(letters.size)
+  for position, replacement in replacements {
+    positions.get_or_insert(replacement.letters.bytes, []).push(position)
+    sizes.add(replacement.letters.size)
   }
 
   Respeller {
-    replacements: table.replacements,
-    rejoins_accents: table.rejoins_accents,
+    // With no replacements it means the same either way, so it's equal too.
+    rejoins_accents: rejoins_accents and not replacements.is_empty(),
+    tied: tied_letters(replacements),
+    replacements,
     positions,
     sizes,
   }
 }
 
+fn tied_letters(replacements: [Replacement]) -> Set<Int> {
+  var tied = Set<Int>()
+  for replacement in reverse replacements {
+    exposes_tie = replacement.by.is_empty() or is_tied(replacement.by.char_list()[0], tied)
+    for at, c in replacement.letters.char_list() {
+      if at > 0 or exposes_tie { tied.add(accents.base_code(c)) }
+    }
+  }
+
+  tied
+}
+
+// This goes by the base letter, since a replacement may give a letter an accent.
+fn is_tied(c: Char, tied: Set<Int>) -> Bool {
+  accents.may_join(c) or (not tied.is_empty() and tied.has(accents.base_code(c)))
+}
+
+pub fn Respeller.is_empty(self) -> Bool { @replacements.is_empty() }
+
+// The word has to have been normalized.
 pub fn Respeller.respell(self, take word: Text) -> Text {
-  var passed = 0
-  while @next_match(word, passed) is some(position) {
-    (letters, replacement) = @replacements[position]
-    word = analysis.replace_letters(word, letters, replacement, @rejoins_accents)
+  few = if word.size > long_word_size { tries_per_lookup * @sizes.size } else { few_replacements }
+  if @replacements.size > few { return @respell_by_stretches(word) }
+
+  @try_each(edit word, 0)
+  word
+}
+
+// Tries the replacements after those passed.
+fn Respeller.try_each(self, edit word: Text, passed: Size) {
+  for replacement in @replacements[passed..] {
+    if word.contains(replacement.letters) { @apply(replacement, edit word) }
+  }
+}
+
+fn Respeller.apply(self, replacement: Replacement, edit word: Text) {
+  if word == replacement.letters {
+    word.clear()  // This is the usual case for a stretch, so it's worth keeping the memory.
+    word.add(replacement.by)
+  } else if @rejoins_accents {
+    word = accents.replace_and_rejoin(word, replacement.letters, replacement.by)
+  } else {
+    word = word.replace(replacement.letters, replacement.by)
+  }
+}
+
+fn Respeller.respell_by_stretches(self, word: Str) -> Text {
+  var respelled = "", stretch = ""
+  for c in word.chars {
+    if not is_tied(c, @tied) {
+      @respell_stretch(edit stretch)
+      respelled.add(stretch)
+      stretch.clear()
+    }
+
+    stretch.push_char(c)
+  }
+
+  @respell_stretch(edit stretch)
+  respelled + stretch
+}
+
+// A stretch is looked through again after each replacement. Once that would cost more than trying
+// them all, they're tried instead.
+fn Respeller.respell_stretch(self, edit stretch: Text) {
+  var passed: Size = 0, lookups = 0
+  loop {
+    lookups += stretch.size * @sizes.size
+    if lookups > @replacements.size * (1 + stretch.size / tries_per_lookup) { break }
+
+    position = @next_match(stretch, passed) else return
+    @apply(@replacements[position], edit stretch)
     passed = position + 1
   }
 
-  word
+  @try_each(edit stretch, passed)
 }
 
 // Returns the position of the first replacement, after those passed, whose letters are in the word.

@@ -1,36 +1,46 @@
-// These have every size, and the two Chinese ones share their first bytes.
-table Letter | text: Str {
-  plain      | "a"
-  accented   | "á"
-  live       | "住"
-  position   | "位"
-  rare       | "𠀀"
-}
+import ./samples { SampleLetter, SampleReplacements, spelling_of }
 
-fn text_of(letters: [Letter]) -> Text { letters.map(letter => letter.text).join("") }
-
-type Letters = List<Letter> where it.size <= 2
-
-// Each one can double a word's size.
-type Replacements = List<(Letter, Letters, Letters)> where it.size <= 10
-
-test "a listed word is respelled just as a text's word is" (
-  replacements: Replacements,
-  words: List<List<Letter>>,
-) {
-  table = Table {
-    replacements: replacements.map(
-      ((first, rest, by)) => (first.text + text_of(rest), text_of(by))
-    ),
+fn plainly_respelled(take word: Text, pairs: [(Text, Text)], rejoins_accents: Bool) -> Text {
+  for (letters, by) in pairs {
+    word = word.replace(letters, by)
+    if rejoins_accents { word = unicode.nfkc(word) }
   }
 
-  respeller = Respeller.of(table)
-  for word in words.map(letters => text_of(letters)) + table.replacements.map(pair => pair.0) {
-    expect respeller.respell(word) == table.respell(word)
+  word
+}
+
+// Lines that match nothing decide which way a word is respelled, and when lookups are given up.
+fn padded(pairs: [(Text, Text)], padding: Size, rejoins_accents: Bool = true) -> Respeller {
+  unused = List.filled(padding, Replacement { letters: "q", by: "q" })
+  Respeller.of(pairs.map(((letters, by)) => Replacement { letters, by }) + unused, rejoins_accents)
+}
+
+const paddings: List<Size> = [0, few_replacements, 1000]
+
+test "a word is respelled just as trying each replacement on all of it would" (
+  replacements: SampleReplacements,
+  words: List<List<SampleLetter>>,
+  rejoins_accents: Bool,
+) {
+  pairs = replacements.map(line => (unicode.nfkc(line.texts().0), unicode.nfkc(line.texts().1)))
+  neighbors = pairs.flat_map(first => pairs.map(second => first.0 + second.0))
+  for padding in paddings {
+    respeller = padded(pairs, padding, rejoins_accents)
+    for typed in words.map(letters => spelling_of(letters))
+        + pairs.map(pair => pair.0)
+        + neighbors {
+      word = unicode.nfkc(typed)
+      expect respeller.respell(word) == plainly_respelled(word, pairs, rejoins_accents)
+    }
   }
 }
 
 test "letters that a replacement makes are found by later ones, and not by earlier ones" {
-  table = Table { replacements: [("ac", "x"), ("b", ""), ("ac", "y"), ("y", "yy"), ("ac", "z")] }
-  expect Respeller.of(table).respell("acabc") == "xyy"
+  pairs: List<(Text, Text)> = [("ac", "x"), ("b", ""), ("ac", "y"), ("y", "yy"), ("ac", "z")]
+  expect padded(pairs, each(paddings)).respell("acabc") == "xyy"
+}
+
+test "a letter that gains an accent is found together with the one before it" {
+  pairs: List<(Text, Text)> = [("b", "c"), ("c", "\u{301}"), ("aé", "z")]
+  expect padded(pairs, each(paddings)).respell("aeb") == "z"
 }

@@ -3,7 +3,7 @@ import bytes { Bytes }
 import unicode
 import ./analysis { Table }
 import ./language { Language }
-import ./respeller { Respeller }
+import ./respeller { Replacement, Respeller }
 
 // Rule files are numbered in the order that they're published.
 pub type Version = Int where it >= 1
@@ -21,11 +21,12 @@ pub RuleFile is Bytes { is_saved = true }
 pub type Rules { pub readonly file: RuleFile, tables: Tables }
 
 type Tables = Map<Language, Table>
-type Respellers = Map<Language, Respeller>
 
 // A language with no table is only split at signs and folded to lower case.
+const plain_table = Table {}
+
 pub fn Rules.terms(self, language: Language, word: Str) -> List<Text> {
-  if @tables.get(language) is some(table) { table.terms(word) } else { Table {}.terms(word) }
+  if @tables.get(language) is some(table) { table.terms(word) } else { plain_table.terms(word) }
 }
 
 // One text can have two meanings, if an earlier build saved it.
@@ -66,34 +67,24 @@ type Origin = draft | saved
 
 fn parse_file(file: RuleFile, origin: Origin) -> Rules {
   lines = file.source.trim_prefix("\u{FEFF}").lines()
-  respellers = if file.respells_lists {
-    parse_replacements(lines, file, origin)
-  } else {
-    Respellers()
+  var tables = Tables(), languages = List<Language>()
+  for (tag, replacements) in take parse_replacements(lines, origin).into_list() {
+    tables[tag] = Table { respeller: Respeller.of(replacements, file.rejoins_accents) }
   }
 
-  var tables = Tables(), languages = List<Language>()
   for index, line in lines {
-    add_line(edit tables, line, origin, respellers, edit languages) catch mistake {
+    add_line(edit tables, line, origin, file.respells_lists, edit languages) catch mistake {
       fail InvalidRule { line_number: index + 1, mistake }
     }
   }
 
-  set_rejoining(edit tables, file)
   Rules { file, tables }
-}
-
-// A table with no replacements means the same either way, so it stays equal to a new one.
-fn set_rejoining(edit tables: Tables, file: RuleFile) {
-  for _, edit table in tables {
-    if not table.replacements.is_empty() { table.rejoins_accents = file.rejoins_accents }
-  }
 }
 
 // Reads just the `replace` lines, since they count for the words above them too. A mistake is left
 // for the full reading, which may find an earlier one.
-fn parse_replacements(lines: [Str], file: RuleFile, origin: Origin) -> Respellers {
-  var tables = Tables(), languages = List<Language>()
+fn parse_replacements(lines: [Str], origin: Origin) -> Map<Language, List<Replacement>> {
+  var by_language = Map<Language, List<Replacement>>(), languages = List<Language>()
   for line in lines {
     trimmed = unicode.trim(line)
     if trimmed.starts_with("[") {
@@ -102,41 +93,49 @@ fn parse_replacements(lines: [Str], file: RuleFile, origin: Origin) -> Respeller
       continue
     }
 
-    add_line(edit tables, line, origin, Respellers(), edit languages) catch _ {}
+    rule = (parse_line(line, origin, edit languages) catch _ { continue }) else continue
+    if rule.keyword != "replace" { continue }
+
+    replacements = rule.replacements() catch _ { continue }
+    for tag in languages { by_language.get_or_insert(tag, []).extend(replacements) }
   }
 
-  set_rejoining(edit tables, file)
-  Map.of(tables.keys(), tag => (tag, Respeller.of(tables[tag])))
+  by_language
 }
 
-// `languages` are those of the latest heading.
 fn add_line(
   edit tables: Tables,
-  untrimmed: Str,
+  line: Str,
   origin: Origin,
-  respellers: Respellers,
+  respells_lists: Bool,
   edit languages: List<Language>,
 ) {
-  if origin is :draft and untrimmed.has('\r') { fail Mistake.lone_return }
-
-  line = unicode.trim(untrimmed)
-  if line.is_empty() or line.starts_with("#") { return }
-
-  if line.starts_with("[") {
-    languages = parse_heading(line)
-    return
-  }
-
-  if languages.is_empty() { fail Mistake.no_heading }
-  rule = parse_rule(line, origin)
+  rule = parse_line(line, origin, edit languages) else return
   for tag in languages {
-    edit table = tables.get_or_insert(tag, Table {})
-    if rule.lists_words() and respellers.get(tag) is some(respeller) {
-      add_rule(edit table, rule.respelled(respeller))
+    edit table = tables.get_or_insert_by(tag, () => Table {})
+    if respells_lists and rule.lists_words() and not table.respeller.is_empty() {
+      add_rule(edit table, rule.respelled(table.respeller))
     } else {
       add_rule(edit table, rule)
     }
   }
+}
+
+// Returns none for a heading, a comment or a blank line. `languages` are those of the latest
+// heading.
+fn parse_line(untrimmed: Str, origin: Origin, edit languages: List<Language>) -> Rule? {
+  if origin is :draft and untrimmed.has('\r') { fail Mistake.lone_return }
+
+  line = unicode.trim(untrimmed)
+  if line.is_empty() or line.starts_with("#") { return none }
+
+  if line.starts_with("[") {
+    languages = parse_heading(line)
+    return none
+  }
+
+  if languages.is_empty() { fail Mistake.no_heading }
+  parse_rule(line, origin)
 }
 
 fn parse_heading(line: Str) -> List<Language> {
@@ -201,11 +200,7 @@ fn add_rule(edit table: Table, rule: Rule) {
       if not is_visible(character) { fail Mistake.bad_break }
       table.breaks.add(character)
     }
-    "replace" => {
-      if rule.results is none { fail Mistake.bad_replace }
-      replacement = rule.replacement() else fail Mistake.bad_replace
-      for letters in rule.words { table.replacements.push((letters, replacement)) }
-    }
+    "replace" => _ = rule.replacements()  // `parse_replacements` has added them.
     "join" => for word in rule.only_words() {
       [sign] = word.char_list() else fail Mistake.bad_join
       table.joiners.add(sign)
@@ -247,6 +242,12 @@ fn is_visible(c: Char) -> Bool {
 fn Rule.only_words(self) -> [Text] {
   if @results is not none { fail Mistake.unexpected_equals }
   @words
+}
+
+fn Rule.replacements(self) -> List<Replacement> {
+  if @results is none { fail Mistake.bad_replace }
+  by = @replacement() else fail Mistake.bad_replace
+  @words.map(letters => Replacement { letters, by })
 }
 
 // Returns the one text after the `=`, which is empty if it's left out, or none if there are
