@@ -1,6 +1,6 @@
 #!/usr/bin/env python3
-# Measures the built program, $PROGRAM, in an empty folder. Each check compares two runs, so it holds
-# on a slow machine too, and by processor time, so other scripts can run beside it.
+# Measures the built program, $PROGRAM, in an empty folder. A check of speed compares two runs, so it
+# holds on a slow machine too, and by processor time, so other scripts can run beside it.
 import collections, itertools, json, os, random, subprocess
 
 random.seed(1)
@@ -95,5 +95,15 @@ def check_very_long_words():
             expect_about(3, cost, usual[command], (what, command))
 
 
+def check_memory_for_word_list():
+    store = new_store(["[zh]"])
+    sift("add", store, write_documents("zh", chinese_texts(50_000)))
+    draft = write("draft", ["[zh]"] + word_lines)
+    for command, limit in [("preview", 1e9), ("publish", 0.3e9)]:
+        cost = sift(command, store, draft)
+        assert cost.memory < limit, (command, cost)
+
+
+check_memory_for_word_list()
 check_long_replace_tables()
 check_very_long_words()
