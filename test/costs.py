@@ -104,6 +104,31 @@ def check_memory_for_word_list():
         assert cost.memory < limit, (command, cost)
 
 
+def costs_of_a_rule_change(segments):
+    store = new_store(["[zh]"])
+    draft = write("draft", ["[zh]"] + word_lines)
+    commands = [
+        ["add", write_documents("zh", chinese_texts(segments * 4096))],
+        ["preview", draft],
+        ["publish", draft],
+        ["status"],
+        ["search", f'"{chinese_words[0]}"'],
+        ["verify"],
+        ["reindex"],
+        ["compact"],
+    ]
+    return {command: sift(command, store, *rest) for command, *rest in commands}
+
+
+# A command may hold the catalog, the rules, one segment and a few copies of what it prints.
+def check_memory_by_store_size():
+    small, large = costs_of_a_rule_change(2), costs_of_a_rule_change(5)
+    for command in small:
+        allowed = 40e6 + 4 * (large[command].printed - small[command].printed)
+        assert large[command].memory - small[command].memory < allowed, (command, small[command], large[command])
+
+
+check_memory_by_store_size()
 check_memory_for_word_list()
 check_long_replace_tables()
 check_very_long_words()
