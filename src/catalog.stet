@@ -140,8 +140,7 @@ pub fn Catalog.publish(edit self, reviews: Map<SegmentNumber, Review>) {
   // read by the rules that it had.
   claim every number, before in old @segments {
     @segments.get(number) is some(entry)
-      and entry.version
-        == (if reviews[number].changes.is_empty() { @version } else { before.version })
+      and entry.version == (if reviews[number].is_unchanged { @version } else { before.version })
       and entry.affected == reviews[number].affected
   }
 
@@ -150,7 +149,7 @@ pub fn Catalog.publish(edit self, reviews: Map<SegmentNumber, Review>) {
   @version += 1
   for number, edit entry in @segments {
     entry.affected = reviews[number].affected
-    if reviews[number].changes.is_empty() { entry.version = @version }
+    if reviews[number].is_unchanged { entry.version = @version }
   }
 }
 

@@ -79,12 +79,12 @@ pub proof fn review_updates_entry(sealed: Segment, own: Rules, draft: Rules, fou
   claim every entry: Entry {
     if entry.affected == found.affected {
       is_entry_of(entry, sealed, own, draft)
-        and if found.changes.is_empty() { is_entry_of(entry, sealed, draft, draft) }
+        and if found.is_unchanged { is_entry_of(entry, sealed, draft, draft) }
     }
   }
 
   review.vocabulary_is_enough(sealed, own, draft)
 
   // This is why it may be read by the new rules with no rebuilding.
-  if found.changes.is_empty() { review.unchanged_is_current(sealed, own, draft) }
+  if found.is_unchanged { review.unchanged_is_current(sealed, own, draft) }
 }

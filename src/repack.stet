@@ -162,6 +162,6 @@ pub fn Repacker.finish(take self, rules: Rules, version: Version) -> Segment? {
   Repacker { documents, words, occurrences } = take self
   vocabulary =
     words.map(((language, spelling, terms), slots) => Word { language, spelling, terms, slots })
-  if not review.examine(vocabulary, rules).changes.is_empty() { return none }
+  if not review.examine(vocabulary, rules).is_unchanged { return none }
   segment.assemble(version, documents, vocabulary, occurrences)
 }

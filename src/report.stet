@@ -128,18 +128,22 @@ pub fn status(catalog: Catalog) -> Text {
 }
 
 // The words that are in the most documents come first.
-pub fn preview(outcome: Preview) -> Text {
-  changes = outcome.documents_by_change.entry_list()
-    .sorted_by(entry => (-entry.value, entry.key.language[..], entry.key.spelling[..]))
+pub fn preview(take outcome: Preview) -> Text {
+  Preview { documents_by_change, backlog } = take outcome
+  var changes = documents_by_change.into_list()
+  changes.sort_by(((change, count)) => (-count, change.language[..], change.spelling[..]))
+
+  // This can be hundreds of megabytes, so each change is dropped as its row is made.
   var rows = List<List<Text>>()
-  for entry in changes {
-    change = entry.key
-    effect = "{term_list(change.before)} -> {term_list(change.after)}"
+  for (change, count) in take changes {
+    effect = "{term_list(change.before.list())} -> {term_list(change.after.list())}"
     spelling = printf.replace_control_chars(change.spelling)
-    rows.push([change.language, spelling, effect, entry.value.with_noun("document")])
+    rows.push([change.language, spelling, effect, count.with_noun("document")])
   }
 
-  "{in_columns(rows, [])}if this were published, {remaining(outcome.backlog)}"
+  var output = in_columns(rows, [])
+  output.add("if this were published, {remaining(backlog)}")
+  output
 }
 
 pub fn step(done: Step) -> Text {

@@ -3,11 +3,9 @@ import ./model { reads_same, word_terms }
 import ./rules { Rules }
 import ./segment { Segment, Slot, Word, has_terms_by }
 
-pub data Change { word: Word, new_terms: List<Text> }
-
-// Only `examine` can make one.
-pub type Review { pub readonly changes: List<Change>, pub readonly affected: Set<Slot> }
-  claim if @changes.is_empty() { @affected.is_empty() }
+// Only this module can make one. It holds no words, since every segment's is in memory at once.
+pub type Review { pub readonly is_unchanged: Bool, pub readonly affected: Set<Slot> }
+  claim if @is_unchanged { @affected.is_empty() }
 
 pub spec fn changes_slot(vocabulary: [Word], rules: Rules, slot: Slot) -> Bool {
   any word in vocabulary {
@@ -20,16 +18,23 @@ pub spec fn Review.is_of(self, vocabulary: [Word], rules: Rules) -> Bool {
 
   // There are no changes exactly when the rules give identical terms for all the original words,
   // and a document is affected exactly when it's listed under a word whose terms change.
-  @changes.is_empty() == has_terms_by(vocabulary, rules)
+  @is_unchanged == has_terms_by(vocabulary, rules)
     and every slot: Slot { @affected.has(slot) == changes_slot(vocabulary, rules, slot) }
 }
 
 pub fn examine(vocabulary: [Word], rules: Rules) -> Review {
   claim result.is_of(vocabulary, rules)
 
-  var changes = List<Change>(), affected = Set<Slot>()
+  examine_with(vocabulary, rules, (_, _) => {})
+}
+
+// Also passes on each word that changes, with its new terms.
+pub fn examine_with(vocabulary: [Word], rules: Rules, on_change: fn(Word, [Text])) -> Review {
+  claim result.is_of(vocabulary, rules)
+
+  var is_unchanged = true, affected = Set<Slot>()
   for done, word in vocabulary {
-    invariant changes.is_empty() == has_terms_by(vocabulary[..done], rules)
+    invariant is_unchanged == has_terms_by(vocabulary[..done], rules)
     invariant every slot: Slot {
       affected.has(slot) == changes_slot(vocabulary[..done], rules, slot)
     }
@@ -41,11 +46,12 @@ pub fn examine(vocabulary: [Word], rules: Rules) -> Review {
 
     if new_terms != word.terms {
       affected.extend(word.slots)
-      changes.push(Change { word, new_terms })
+      is_unchanged = false
+      on_change(word, new_terms)
     }
   }
 
-  Review { changes, affected }
+  Review { is_unchanged, affected }
 }
 
 // The vocabulary shows just what reading each document's own words again would.

@@ -351,7 +351,7 @@ fn Store.read_documents(
   }
 }
 
-pub fn Store.examine(self, draft: Rules) -> Map<SegmentNumber, Review> {
+fn Store.examine(self, draft: Rules) -> Map<SegmentNumber, Review> {
   claim every contents: Contents {
     if succeeds and files_hold(contents) { contents.are_reviews(result, @catalog, draft) }
   }
@@ -402,7 +402,7 @@ pub fn Store.publish(edit self, draft: Rules) {
         every entry: catalog.Entry {
           if entry.affected == reviews[number].affected {
             is_entry_of(entry, contents.segments[number], contents.rules[before.version], draft)
-              and if reviews[number].changes.is_empty() {
+              and if reviews[number].is_unchanged {
                 is_entry_of(entry, contents.segments[number], draft, draft)
               }
           }
