@@ -22,9 +22,8 @@ pub fn base_code(c: Char) -> Int {
 pub fn replace_and_rejoin(word: Str, letters: Str, by: Str) -> Text {
   require not letters.is_empty()
 
-  if word.is_ascii() and by.is_ascii() { return word.replace(letters, by) }
-
   var replaced = "", seams = List<Size>(), rest = word
+  replaced.reserve(word.size)
   loop {
     (before, after) = rest.cut_text(letters)
     add_piece(before, edit replaced, edit seams)

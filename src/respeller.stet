@@ -9,6 +9,17 @@ import ./accents
 // Both have been normalized, and `letters` isn't empty.
 pub data Replacement { letters: Text, by: Text }
 
+fn Replacement.apply(self, edit word: Text, rejoins_accents: Bool) {
+  if word == @letters {
+    word.clear()  // This is the usual case for a stretch, so it's worth keeping the memory.
+    word.add(@by)
+  } else if rejoins_accents {
+    word = accents.replace_and_rejoin(word, @letters, @by)
+  } else {
+    word = word.replace(@letters, @by)
+  }
+}
+
 pub type Respeller {
   replacements: List<Replacement>,
   rejoins_accents: Bool,
@@ -24,7 +35,7 @@ const few_replacements = 64
 
 // In a word of more bytes than this, about this many can be tried in the time of one lookup.
 const long_word_size = 4096
-const tries_per_lookup = 256
+const tries_per_lookup = 1024
 
 pub fn Respeller.of(
   take replacements: List<Replacement>,
@@ -76,19 +87,12 @@ pub fn Respeller.respell(self, take word: Text) -> Text {
 
 // Tries the replacements after those passed.
 fn Respeller.try_each(self, edit word: Text, passed: Size) {
+  var is_ascii = word.is_ascii()  // While it is, it has no accents to look for.
   for replacement in @replacements[passed..] {
-    if word.contains(replacement.letters) { @apply(replacement, edit word) }
-  }
-}
+    if not word.contains(replacement.letters) { continue }
 
-fn Respeller.apply(self, replacement: Replacement, edit word: Text) {
-  if word == replacement.letters {
-    word.clear()  // This is the usual case for a stretch, so it's worth keeping the memory.
-    word.add(replacement.by)
-  } else if @rejoins_accents {
-    word = accents.replace_and_rejoin(word, replacement.letters, replacement.by)
-  } else {
-    word = word.replace(replacement.letters, replacement.by)
+    is_ascii = is_ascii and replacement.by.is_ascii()
+    replacement.apply(edit word, @rejoins_accents and not is_ascii)
   }
 }
 
@@ -117,7 +121,7 @@ fn Respeller.respell_stretch(self, edit stretch: Text) {
     if lookups > @replacements.size * (1 + stretch.size / tries_per_lookup) { break }
 
     position = @next_match(stretch, passed) else return
-    @apply(@replacements[position], edit stretch)
+    @replacements[position].apply(edit stretch, @rejoins_accents)
     passed = position + 1
   }
 
