@@ -128,6 +128,21 @@ def check_memory_by_store_size():
         assert large[command].memory - small[command].memory < allowed, (command, small[command], large[command])
 
 
+def reindex_cost(texts, add_size):
+    store = new_store(["[en]"])
+    for added in range(0, len(texts), add_size):
+        sift("add", store, write_documents("en", texts[added:added + add_size], added))
+    sift("publish", store, write("draft", ["[en]", "ignore w500"]))
+    return sift("reindex", store)
+
+
+def check_reindex_after_small_adds():
+    words = [f"w{n}" for n in range(1, len(weights) + 1)]
+    texts = [" ".join(random.choices(words, cum_weights=weights, k=60)) for _ in range(30_000)]
+    expect_about(3, reindex_cost(texts, 100), reindex_cost(texts, len(texts)), "reindex")
+
+
+check_reindex_after_small_adds()
 check_memory_by_store_size()
 check_memory_for_word_list()
 check_long_replace_tables()
