@@ -44,7 +44,7 @@ pub type BatchSize = Int where it >= 1, "must be 1 or more"
 
 // A stale segment that's down to unaffected documents still has the words of those that left, so it
 // can't be declared current. Repacking it leaves those words behind.
-pub type Step = reindex(List<DocumentId>) | repack(SegmentNumber)
+pub type Step = reindex(List<DocumentId>) | repack(List<SegmentNumber>)
 
 pub fn next_step(catalog: Catalog, batch_size: BatchSize) -> Step? {
   // Only affected documents are reindexed, and no more at once than fit in a segment.
@@ -54,8 +54,11 @@ pub fn next_step(catalog: Catalog, batch_size: BatchSize) -> Step? {
   }
 
   // They all go before any repacking.
-  claim if result is some(:repack(number)) {
-    (catalog.segments.get(number) is some(entry) and entry.version < catalog.version)
+  claim if result is some(:repack(numbers)) {
+    not numbers.is_empty()
+      and (every number in numbers {
+        catalog.segments.get(number) is some(entry) and entry.version < catalog.version
+      })
       and every id, _ in catalog.homes { not is_affected(catalog, id) }
   }
 
@@ -63,6 +66,25 @@ pub fn next_step(catalog: Catalog, batch_size: BatchSize) -> Step? {
   claim (result is none) == every _, entry in catalog.segments { entry.version == catalog.version }
 
   backlog = Backlog.of(catalog)
-  if backlog.affected.is_empty() { return :repack(try backlog.stale.first()) }
+  if backlog.stale.is_empty() { return none }
+  if backlog.affected.is_empty() {
+    return :repack(backlog.stale[..count_fitting(backlog.stale, catalog)])
+  }
+
   :reindex(backlog.affected.first_items(min(batch_size, segment.capacity)))
+}
+
+// Returns how many of the first segments' documents fit in one. Each step rewrites the catalog, so
+// a step for every small segment would be slow.
+fn count_fitting(numbers: [SegmentNumber], catalog: Catalog) -> Size {
+  claim min(1, numbers.size) <= result <= numbers.size
+
+  slots = catalog.current_slots()
+  var documents = 0
+  for at, number in numbers {
+    documents += slots[number].size
+    if at > 0 and documents > segment.capacity { return at }
+  }
+
+  numbers.size
 }

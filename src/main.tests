@@ -516,6 +516,21 @@ test "a reindex takes the affected documents first, and they stay searchable" wi
   })
 }
 
+test "one step repacks the small segments together, after the affected documents" with scenarios {
+  with_store(() => {
+    _ = sift("add s -", guidance.replace(`"id":"`, `"id":"new-`))
+    _ = sift("publish s v2")
+    expect sift("reindex s --steps 2") == """
+      reindexed 4 documents
+      repacked the unaffected documents of segment 1
+      repacked the unaffected documents of segment 3
+      nothing left to do: every segment is current
+
+      """
+    expect found("renta") == "new-renta renta"
+  })
+}
+
 test "a stale segment is still reported once its affected documents have gone" with scenarios {
   left = "left to do: 0 documents to reindex, 1 stale segment to clear\n"
   with_store(() => {

@@ -42,15 +42,15 @@ pub fn take_step(edit store: Store, batch_size: BatchSize) -> Step? {
     if succeeds
         and files_hold(contents)
         and contents.fits(old store.catalog)
-        and result is some(:repack(number)) {
-      every _, home in store.catalog.homes { home.segment != number }
+        and result is some(:repack(numbers)) {
+      every _, home in store.catalog.homes { not numbers.has(home.segment) }
     }
   }
 
   step = try backlog.next_step(store.catalog, batch_size)
   match step {
     :reindex(ids) => reindex(edit store, ids)
-    :repack(number) => store.seal(repacked(store, [number]))
+    :repack(numbers) => store.seal(repacked(store, numbers))
   }
 
   step

@@ -149,6 +149,7 @@ pub fn preview(take outcome: Preview) -> Text {
 pub fn step(done: Step) -> Text {
   match done {
     :reindex(ids) => "reindexed {ids.size.with_noun("document")}\n"
-    :repack(number) => "repacked the unaffected documents of segment {number}\n"
+    :repack(numbers) =>
+      numbers.map(number => "repacked the unaffected documents of segment {number}\n").join("")
   }
 }
