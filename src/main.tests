@@ -306,6 +306,21 @@ test "a word of several terms counts as often as the rarest of them" with scenar
   })
 }
 
+test "equal scores go by id, even if their arithmetic rounds differently" with scenarios {
+  documents = [
+    samples.english("a", "rent x x x x"),
+    samples.english("b", "rent rent{" x".repeat(11)}"),
+  ]
+  with_files(() => {
+    write_file("yo", yoruba_rules)
+    _ = sift("init s yo")
+    expect sift("add s -", "{documents[0].to_json()}\n{documents[1].to_json()}\n{yoruba_job}\n")
+      == "indexed 3 documents with rules v1\n"
+    expect sift("search s rent") == "0.223  a  en  rules v1\n0.223  b  en  rules v1\n2 results\n"
+    expect sift("search s rent --limit 1") == "0.223  a  en  rules v1\n1 of 2 results\n"
+  })
+}
+
 const phrase_guidance = """
   \{"id":"support","language":"en","title":"Child support","text":"A parent who lives elsewhere may owe child support¹ each month until the child turns 18. Bring proof of your income to the office."}
   \{"id":"housing","language":"en","title":"Housing for your child","text":"Support with rent, and support for each child. Send proof of income."}
