@@ -32,3 +32,43 @@ test "an ignored word isn't needed, and isn't enough" {
   expect ranked([((1, 1), [1, 0])]) == ""
   expect ranked([((1, 1), [1, 0])], :any_word) == "b 1.136"
 }
+
+// Ranks documents with these lengths and matches, and returns their positions, best first.
+fn order_of(documents: [(Int, Match)]) -> List<Int> {
+  texts =
+    List.filled_by(documents.size, at => english(at.zero_pad(4), "x ".repeat(documents[at].0)))
+  var sample = Catalog(), matches: Matches = Map()
+  sample.admit(segment.build(texts, rules_of([]), 1))
+  for slot, (_, found) in documents { matches[(1, slot)] = found }
+  rank(sample, matches, :any_word).map(hit => Int(sample.homes[hit.id].slot))
+}
+
+test "the results for one word are in the order that exact arithmetic gives" {
+  average = each(7..40)
+  var documents = List<(Int, Match)>()
+  for length in 6..=2 * average - 6 {
+    for count in 1..=6 { documents.push((length, [count])) }
+  }
+
+  // By the formula, a score falls as (average + 3 * length) / count rises. Each count divides 60.
+  expected = List
+    .filled_by(documents.size, at => Int(at))
+    .sorted_by(at => (average + 3 * documents[at].0) * 60 / (at % 6 + 1))
+  expect order_of(documents) == expected
+}
+
+test "documents tie if they have the same counts, of different but equally rare words" (
+  counts: [u8; 4],
+) {
+  rotations = List.filled_by(4, start => {
+    var found: Match = []
+    for at in 0..4 { found.push(Int(counts[(start + at) % 4]) + 1) }
+    (1024, found)
+  })
+
+  expect order_of(rotations) == [0, 1, 2, 3]
+}
+
+test "scores that only print alike go best first" {
+  expect order_of([(10_001, [5000]), (10_000, [5000])]) == [1, 0]
+}
