@@ -59,7 +59,7 @@ None.
 - A word that a document's rules ignore isn't needed to find it. A query of only such words finds
   nothing.
 - Titles are searched like the text. Scores are BM25, over the current documents of the same
-  language, and ties go by id.
+  language. They're compared to about ten significant digits, and ties go by id.
 - A heading may be repeated. The last `min-stem` wins, and `replace` doesn't touch its number.
 - The first bad line is judged by every good `replace` line, even one below another mistake. A `replace`
   line that's bad itself, or is under a bad heading, counts for no language.

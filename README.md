@@ -155,7 +155,8 @@ Proved:
 - Publishing declares a segment current exactly when the new rules give identical terms for all its
   original words. It then has the terms that rebuilding would give.
 - At any point of a reindex, a search finds exactly the current documents that have the words and
-  phrases, by the rules that each result names. It lists each once, best first, up to the limit.
+  phrases, by the rules that each result names. It lists each once, in the order of their rounded scores and
+  then their ids, up to the limit.
 - A phrase counts once for each place where it starts in the title or the text. Any run of words from
   a document's text is a phrase that it has, unless its rules ignore them all.
 - A result's passage is worked out from the current copy of its document, by the rules that the result
@@ -178,8 +179,9 @@ moved has the id that the catalog expects there, a repacked segment's vocabulary
 terms, a document that matches has a length, and a score is a number.
 
 Only tested:
-- How a text or a query is cut into words, how rules turn a word into terms, and the BM25 formula. The
-  claims call that same code. Generated histories compare the scores with a separate formula.
+- How a text or a query is cut into words, how rules turn a word into terms, the BM25 formula, and
+  the rounding of scores to about ten digits. The claims call that same code. Generated histories compare the
+  scores with a separate formula, and the order of small documents is compared with exact arithmetic.
 - How quotes make phrases, and which words a passage shows and marks. Generated texts compare passages
   with a slow model.
 - That segments, rules and the catalog read back, including finding a term in a segment's file. The

@@ -126,7 +126,8 @@ fn check_answer(opened: Store, model: Model, query: Query) {
 
   for at in 1..answer.best.size {
     (above, below) = (answer.best[at - 1].0, answer.best[at].0)
-    expect above.score > below.score or (above.score == below.score and above.id < below.id)
+    gap = (above.score - below.score) / above.score
+    expect if gap.abs() < 1e-12 { above.id < below.id } else { gap > 0.0 }
   }
 }
 

@@ -79,8 +79,12 @@ fn known_score(statistics: Statistics, found: Match, length: Size) -> F64? {
   statistics.score(found, length)
 }
 
+// Scores that the formula makes equal can differ in their last bits. So they're compared by their
+// first 34, or about ten digits. No score is negative, so its bits rise as it does.
+fn rounded(score: Score) -> Int { (Int(score.bits() >> 18) + 1) / 2 }
+
 spec fn outranks(a: (DocumentId, Score), b: (DocumentId, Score)) -> Bool {
-  a.1 > b.1 or (a.1 == b.1 and a.0 < b.0)
+  rounded(a.1) > rounded(b.1) or (rounded(a.1) == rounded(b.1) and a.0 < b.0)
 }
 
 // Each result is a document whose current copy matched, with that copy's rule version and its
@@ -134,7 +138,7 @@ pub fn rank(catalog: Catalog, matches: Matches, need: Need) -> List<Hit> {
     hits.push(Hit { id, version: catalog.segments[home.segment].version, score })
   }
 
-  hits.sort_by(hit => (-hit.score, hit.id[..]))
+  hits.sort_by(hit => (-rounded(hit.score), hit.id[..]))
   hits
 }
 
