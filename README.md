@@ -69,7 +69,9 @@ The old store keeps whatever had been saved to it, which may be the whole change
   `compact`, unless they're from before its last step. They look like another writer's change, so it works
   out its own change afresh from them.
 
-The store's own path may be a link, but no link inside its folder is followed.
+A command's own store is the one that it finds once it has read its rule file or opened its input. While that
+store is partly deleted, the command may report a missing file instead. The store's path may be a link,
+but no link inside its folder is followed.
 
 ## Phrases and passages
 

@@ -165,7 +165,8 @@ fn check_exists(path: Path) {
 }
 
 fn load(folder: StoreFolder) -> Store {
-  stamp = folder.stamp()  // This comes first, so that a catalog that arrives in between is noticed.
+  // This comes first, so that a catalog that arrives in between is noticed.
+  stamp = folder.stamp() else fail Replaced {}
   saved = folder.files.read("catalog")
   Store { folder, stamp, catalog: block.decode<Catalog>(saved, folder.files.name_of("catalog")) }
 }

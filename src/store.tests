@@ -169,3 +169,10 @@ test "a reader goes on in its own store when another takes its place" {
     opened.documents(["a"])
   }) fails Replaced {}
 }
+
+test "a writer whose catalog has been deleted takes its store to be replaced" {
+  create("s", rules_of([]))
+  var writer = Writer.open("s")
+  io.remove("s/catalog")
+  expect writer.change((edit _) => {}) fails Replaced {}
+}
