@@ -68,6 +68,8 @@ None.
 - Publishing the latest rule file again does nothing, unless an earlier build saved it without joining
   accents and it has a `replace` line. Either way it's checked like a new one. Any other text makes a new
   version, even in the middle of a reindex, and the remaining work is worked out afresh.
+- `reindex` repacks stale segments in the order of their numbers. Those that share a step count once for
+  `--steps`.
 - New documents always get the latest rules. Nothing is reindexed or merged until it's asked for.
 - A store that's moved away or deleted under a writer counts as replaced, even if nothing takes its place.
 - Writers take turns. A search doesn't wait for them.

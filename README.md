@@ -193,6 +193,9 @@ Only tested:
 - That `add`, `remove` and `publish` carry out just what was asked, that a search is given the options
   that were typed, that a valid command succeeds, and that `reindex` and `compact` come to an end.
 - That `init` overwrites no file of the user's, and that unused files do get cleared away.
+- That replacements which are looked up give what trying each in turn would, with accents joined again.
+  Generated tables are compared with a slow model.
+- Speed and memory, and that a step repacks no more documents than fit in a segment.
 - `preview`, `verify`, and the rest of what's printed.
 - Crashes, power cuts, failing disks, concurrent commands and replaced stores, by simulation.
 
@@ -220,13 +223,18 @@ a reindex that affected a third of them 14 s, each in under 150 MB of memory. Ev
 whole catalog, which has an entry for each document, and every change rewrites it.
 
 Memory also grows with the text in a segment, which holds up to 4,096 documents of any size. Chinese
-with no `word` rules costs the most: 25 MB of it took 0.8 GB to add, and 1.2 GB to publish new rules for.
+with no `word` rules costs the most: 25 MB of it took 0.8 GB to add, and 0.5 GB to publish new rules for.
+`publish` holds the catalog, the rules and one segment at a time, and `preview` also what it prints. For 50,000
+Chinese documents and 20,000 new `word` lines, they took 0.1 GB and 0.55 GB.
 A search keeps a count for each of its words in each document that has any, so 1,000 words over 100,000
 documents took 2 s and 0.9 GB.
 
 Every search reads the rule files that it needs. With 100,000 listed Chinese words and 3,000 `replace` lines
-it took 0.06 s, and with 100,000 Spanish compounds and 5 such lines 0.16 s. Putting the listed words through
-`replace` is about two thirds of that.
+it took 0.05 s, and with 100,000 Spanish compounds and 5 such lines 0.12 s. Those 3,000 lines made `add`,
+`publish` and a common phrase take up to 1.4 times as long, or 2.3 times if every letter was replaced.
+
+One step of a reindex repacks as many stale segments as fit in one. 50,000 documents that came in 500 `add`s
+took 2.5 s to reindex, against 1.2 s if they came in one.
 
 Segments don't store where terms come, so a phrase reads each current document that has all of its terms,
 a segment's worth at a time. Among the 200,000, a phrase took 0.08 s if 131 documents had its words and

@@ -1,5 +1,7 @@
 # Reviews
 
+The five bugs below have since been fixed, and README.md now covers backups. The other gaps are open.
+
 ## 2027-01-08, at 177332e
 
 Two bugs, and some known gaps for the owner to decide.
