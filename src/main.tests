@@ -546,6 +546,51 @@ test "one step repacks the small segments together, after the affected documents
   })
 }
 
+test "a store of several languages and a repeated id goes through a rule change" with scenarios {
+  first_input = """
+    \{"id":"rent","language":"en","text":"Rent for families"}
+    \{"id":"food","language":"en","text":"Old pantries"}
+
+    \{"id":"renta","language":"es","text":"La renta"}
+    \{"id":"food","language":"en","text":"New forms"}
+
+    """
+  second_input = """
+    \{"id":"care","language":"en","text":"Care in cities"}
+    \{"id":"ajuda","language":"pt-BR","text":"Ajuda à família"}
+
+    """
+
+  with_files(() => {
+    write_file("first", "[en]\nending s\n")
+    write_file("second", "[en]\nending s\nending ies = y\n")
+    expect sift("init s first") == "made a store with rules v1\n"
+    expect sift("add s -", first_input) == "indexed 4 documents with rules v1\n"
+    expect sift("add s -", second_input) == "indexed 2 documents with rules v1\n"
+    expect sift("publish s second")
+      == "published rules v2\nleft to do: 2 documents to reindex, 2 stale segments to clear\n"
+    expect run_command("remove s renta nosuch") == refused(`there's no document "nosuch"`)
+
+    // The old copy of "food" has a word that changes, but it's superseded and not affected.
+    expect sift("status s") == """
+      rules v2, 5 documents
+      segment  state  built with  read by  documents  affected  superseded
+      1        stale  v1          v1               3         1           1
+      2        stale  v1          v1               2         1           0
+      left to do: 2 documents to reindex, 2 stale segments to clear
+
+      """
+    expect sift("reindex s --steps 2") == """
+      reindexed 2 documents
+      repacked the unaffected documents of segment 1
+      repacked the unaffected documents of segment 2
+      nothing left to do: every segment is current
+
+      """
+    expect sift("compact s") == "the store has 1 segment\n"
+  })
+}
+
 test "a stale segment is still reported once its affected documents have gone" with scenarios {
   left = "left to do: 0 documents to reindex, 1 stale segment to clear\n"
   with_store(() => {
@@ -853,6 +898,16 @@ test "a command reports a missing file as damage exactly when it would a garbled
       needs_folder = lost == "s/segments" and command != "remove s rent"
       expect outcome.exit_code == if needs_folder { 3 } else { 0 }
     }
+  })
+}
+
+test "with no folder for segments, a reader that needs none of them names the folder"
+    with scenarios {
+  with_store(() => {
+    on_disk(() => io.remove_tree("s/segments"))
+    expect run_command("list s")
+      == CommandResult { exit_code: 3, stderr: "sift: \"s/segments\": no such file or folder\n" }
+    expect run_command("show s nothing") == refused(`there's no document "nothing"`)
   })
 }
 
