@@ -1,11 +1,9 @@
 // Everything that the store saves is in blocks: a value's bytes, followed by their checksum.
 import bytes { Bytes }
 import crc
+import ./damage { Damaged }
 
 pub const checksum_size = 4
-
-// One of the store's files doesn't hold what was written to it.
-pub data Damaged { file: Text }
 
 pub fn encode<T: Bytes<bytes.Anywhere>>(value: T) -> List<u8> {
   var block = bytes.encode(value)

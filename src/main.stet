@@ -3,9 +3,9 @@ import cli
 import io
 import system
 import ./backlog { Backlog, BatchSize }
-import ./block { Damaged }
 import ./clause { Clause, UnclosedPhrase }
 import ./contents { Contents }
+import ./damage { Damaged }
 import ./document { Document, DocumentId }
 import ./language { Language }
 import ./maintenance
@@ -14,7 +14,7 @@ import ./report
 import ./rules { InvalidRule, Rules, Version }
 import ./search
 import ./segment
-import ./store { FolderProblem, Missing, Store, Writer, files_hold }
+import ./store { FolderProblem, Store, Writer, files_hold }
 import ./store_folder { Replaced, StoreFolder }
 import ./verification { Inconsistent }
 
@@ -275,8 +275,7 @@ fn main() -> u8 {
       io.Error(e) => report_error(3, "{e}")
       Replaced(_) => report_error(3, "the store was replaced while this command ran")
       Inconsistent(found) => report_error(4, "segment {found.segment} {found.fault.message}")
-      Damaged(damaged) => report_error(4, "{damaged.file} is damaged")
-      Missing(lost) => report_error(4, "{lost.file} is missing, so the store is damaged")
+      Damaged(damaged) => report_error(4, "{damaged.file} {damaged.kind.message}")
     }
   }
 

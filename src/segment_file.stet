@@ -3,8 +3,9 @@
 //   document blocks | the vocabulary | term blocks | the directory | the directory's offset
 import bytes { Bytes }
 import io
-import ./block { Damaged }
+import ./block
 import ./contents { Contents }
+import ./damage { Damaged }
 import ./document { Document }
 import ./language { Language }
 import ./rules { Version }

@@ -56,14 +56,14 @@ test "a changed byte or a short file is noticed" {
   for at in 0..whole.size {
     Fs.files["segment"] = whole
     Fs.files["segment"][at] ^= 1
-    expect read_back() fails Damaged { file: "segment" }
+    expect read_back() fails Damaged { file: "segment", kind: :garbled }
 
     Fs.files["segment"] = whole[..at]
-    expect read_back() fails Damaged { file: "segment" }
+    expect read_back() fails Damaged { file: "segment", kind: :garbled }
   }
 }
 
 test "one segment's file can't pass for another's" {
   _ = saved(segment.build([], rules_of([]), 1))
-  expect open(io.open("segment"), 2) fails Damaged { .. }
+  expect open(io.open("segment"), 2) fails Damaged { kind: :garbled, .. }
 }

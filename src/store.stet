@@ -9,9 +9,10 @@
 // doesn't. So a crash leaves at worst some files that nothing names.
 import file_trees
 import io
-import ./block { Damaged }
+import ./block
 import ./catalog { Catalog }
 import ./contents { Contents, is_entry_of, review_updates_entry }
+import ./damage { Damaged }
 import ./document { Document, DocumentId }
 import ./review { Review }
 import ./rules { InvalidRule, RuleFile, Rules, Version }
@@ -23,9 +24,6 @@ pub table FolderProblem | message: Str {
   not_a_store           | "there's no store in that folder"
   not_empty             | "a new store needs an empty folder"
 }
-
-// A segment or a rule version that the catalog lists has no file.
-pub data Missing { file: Text }
 
 pub type Store {
   folder: read StoreFolder,
@@ -74,7 +72,7 @@ fn is_unused(files: io.Folder) -> Bool {
 }
 
 fn has_first_rules(files: io.Folder) -> Bool {
-  _ = read_rule_file(files, 1) catch Damaged { .. } { return false }
+  _ = read_rule_file(files, 1) catch Damaged { kind: :garbled, .. } { return false }
   true
 }
 
@@ -253,7 +251,7 @@ pub fn Store.open_segment(self, number: SegmentNumber) -> SegmentFile {
 
 fn open_listed(files: io.Folder, name: Str) -> io.File {
   files.open(name) catch io.Error { reason: :missing, .. } {
-    fail Missing { file: files.name_of(name) }
+    fail Damaged { file: files.name_of(name), kind: :missing }
   }
 }
 
