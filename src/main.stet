@@ -20,28 +20,28 @@ import ./verification { Inconsistent }
 
 // Whatever the command, the catalog that it saves is right about the files, if any that it loaded
 // was.
-claim before Store.save_catalog(saved) inside store.create, Writer.change {
+claim before store.save_catalog(_, saved) inside store.create, Writer.change {
   every contents: Contents {
     if files_hold(contents)
-        and (every store.load(_) returned loaded { contents.fits(loaded.catalog) }) {
-      contents.fits(saved.catalog)
+        and (every store.load_catalog(_) returned loaded { contents.fits(loaded) }) {
+      contents.fits(saved)
     }
   }
 }
 
 // The cleanup goes by the catalog that's on the disk, and never by one that has yet to be saved.
-claim before Store.remove_unused_files(cleaned) inside Writer.change {
-  (last Store.save_catalog(saved) returned _ and identical(saved.catalog, cleaned.catalog))
-    or (Store.save_catalog never called
-      and any store.load(_) returned loaded { identical(loaded.catalog, cleaned.catalog) })
+claim before store.remove_unused_files(_, cleaned) inside Writer.change {
+  (last store.save_catalog(_, saved) returned _ and identical(saved, cleaned))
+    or (store.save_catalog never called
+      and any store.load_catalog(_) returned loaded { identical(loaded, cleaned) })
 }
 
 // Only a version that's already in a store is let off the checks on a new rule file.
 claim never uses rules.parse_saved except [Store.rules]
 
-claim never uses StoreFolder.save except [Store.save_catalog, Store.save_rules, Store.save_segment]
-claim never uses StoreFolder.remove except [Store.remove_segment_file, Store.remove_if_unfinished]
-claim never uses Store.remove_segment_file except [Store.remove_unused_files]
+claim never uses StoreFolder.save except [store.save_catalog, store.save_rules, store.save_segment]
+claim never uses StoreFolder.remove except [store.remove_segment_file, store.remove_if_unfinished]
+claim never uses store.remove_segment_file except [store.remove_unused_files]
 
 // No file is saved or removed by its path, which may have come to lead to another store.
 claim never uses files except [

@@ -18,44 +18,37 @@ import ./review { Review }
 import ./rules { InvalidRule, RuleFile, Rules, Version }
 import ./segment { Segment, SegmentNumber, Slot }
 import ./segment_file { SegmentFile }
-import ./store_folder { Replaced, Stamp, StoreFolder }
+import ./store_folder { Replaced, StoreFolder }
 
 pub table FolderProblem | message: Str {
   not_a_store           | "there's no store in that folder"
   not_empty             | "a new store needs an empty folder"
 }
 
-pub type Store {
-  folder: read StoreFolder,
-  stamp: Stamp?,  // of the catalog that was last loaded or saved
-  pub readonly catalog: Catalog,
-}
+pub type Store { folder: read StoreFolder, pub readonly catalog: Catalog }
 
 // All that's been saved and read so far agrees with `contents`. A proof can't see the disk, so it
 // assumes this.
 pub spec fn files_hold(contents: Contents) -> Bool {
   segment_file.reads_back(contents)
-    and (every Store.save_segment(_, number, sealed) returned _ {
+    and (every save_segment(_, number, sealed) returned _ {
       contents.segments.get(number) == sealed
     })
-    and (every Store.save_rules(_, version, saved) returned _ {
-      contents.has_rules(version, saved)
-    })
+    and (every save_rules(_, version, saved) returned _ { contents.has_rules(version, saved) })
     and (every Store.rules(_, version) returned loaded { contents.has_rules(version, loaded) })
 }
 
 pub fn create(path: Path, first_rules: Rules) {
   io.make_folders(path)
-  folder = StoreFolder.open_to_edit(path)
-  folder.blaming_replacement(() => {
-    _writing = folder.files.lock()
+  var opened = StoreFolder.open_to_edit(path)
+  opened.watch((edit folder) => {
+    lock = folder.files.lock()
     if not is_unused(folder.files) { fail FolderProblem.not_empty }
 
+    folder.begin_turn(lock, none)
     for name in subfolders { folder.files.make_folders(name) }
-    var store = Store { folder, stamp: none, catalog: Catalog() }
-    store.save_rules(1, first_rules)
-    store.save_catalog()
-    store.notice_replacement()
+    save_rules(folder, 1, first_rules)
+    save_catalog(edit folder, Catalog())
   })
 }
 
@@ -80,19 +73,25 @@ fn has_first_rules(files: io.Folder) -> Bool {
 // they remove no file that it may need.
 pub fn view<R: Owned, E>(path: Path, work: fn(Store) -> R fails E) -> R {
   check_exists(path)
-  view_in(StoreFolder.open_to_read(path), work)
+  var opened = StoreFolder.open_to_read(path)
+  view_in(edit opened, work)
 }
 
-fn view_in<R: Owned, E>(folder: StoreFolder, work: fn(Store) -> R fails E) -> R {
-  folder.blaming_replacement(() => {
-    segments = folder.files.subfolder("segments") catch e {
-      if e.reason is :missing { _ = work(load(folder)) }  // If it needs a segment, this names it.
-      fail e
-    }
+fn view_in<R: Owned, E>(edit opened: StoreFolder, work: fn(Store) -> R fails E) -> R {
+  opened.watch((edit folder) => {
+    lock = lock_for_reading(folder.files)
+    answer = work(Store { folder, catalog: load_catalog(folder) })
 
-    _reading = segments.lock(shared: true)
-    work(load(folder))
+    // A reader that needed a segment has named it as damage by now, which says more than this.
+    if lock is none { fail folder.files.error("segments", :missing) }
+    answer
   })
+}
+
+// Keeps writers from removing any segment. Returns none if the segments' folder is missing.
+fn lock_for_reading(files: io.Folder) -> io.Lock? {
+  segments = files.subfolder("segments") catch io.Error { reason: :missing, .. } { return none }
+  segments.lock(shared: true)
 }
 
 fn has_readers(segments: io.Folder) -> Bool {
@@ -119,36 +118,39 @@ pub fn Writer.open(path: Path) -> Writer {
   Writer { folder: StoreFolder.open_to_edit(path) }
 }
 
-pub fn Writer.view<R: Owned, E>(self, work: fn(Store) -> R fails E) -> R { view_in(@folder, work) }
+pub fn Writer.view<R: Owned, E>(edit self, work: fn(Store) -> R fails E) -> R {
+  view_in(edit @folder, work)
+}
 
 // Runs `work` with no other writer, and saves all that it did, or nothing if it fails.
 pub fn Writer.change<R: Owned, E>(edit self, work: fn(edit Store) -> R fails E) -> R {
-  _writing = @folder.blaming_replacement(() => wait_for_turn(@folder.files))
-  var store = @folder.blaming_replacement(() => load(@folder))
-  if store.catalog.version < @version or store.catalog.next_segment < @next_segment {
-    fail Replaced {}
-  }
+  @folder.watch((edit folder) => {
+    loaded = load_in_turn(edit folder)
+    if loaded.version < @version or loaded.next_segment < @next_segment { fail Replaced {} }
+    clean_up(folder, loaded)  // What earlier changes left may have filled the disk.
 
-  store.notice_replacement()
-  outcome = store.carry_out(work) catch failure {
-    store.notice_replacement()
-    fail failure
-  }
+    var store = Store { folder, catalog: loaded }
+    outcome = work(edit store)
+    var changed = take store.catalog
+    changed.drop_vacant_segments()
+    save_catalog(edit folder, changed)
+    clean_up(folder, changed)
 
-  store.notice_replacement()
-  @version = store.catalog.version
-  @next_segment = store.catalog.next_segment
-  outcome
+    @version = changed.version
+    @next_segment = changed.next_segment
+    outcome
+  })
 }
 
-fn Store.carry_out<R, E>(edit self, work: fn(edit Store) -> R fails E) -> R {
-  @clean_up()  // What earlier changes left may have filled the disk.
+// Waits for a turn and begins it. Returns the catalog that the last writer left.
+fn load_in_turn(edit folder: StoreFolder) -> Catalog {
+  lock = wait_for_turn(folder.files)
 
-  outcome = work(edit self)
-  @catalog.drop_vacant_segments()
-  @save_catalog()
-  @clean_up()
-  outcome
+  // The stamp comes first, so that a catalog that arrives in between is noticed.
+  stamp = folder.stamp() else fail Replaced {}
+  loaded = load_catalog(folder)
+  folder.begin_turn(lock, stamp)
+  loaded
 }
 
 // Whoever is next holds the queue while it waits. Without that, a reindex would take the lock back
@@ -162,72 +164,62 @@ fn check_exists(path: Path) {
   if not io.exists("{path}/catalog") { fail FolderProblem.not_a_store }
 }
 
-fn load(folder: StoreFolder) -> Store {
-  // This comes first, so that a catalog that arrives in between is noticed.
-  stamp = folder.stamp() else fail Replaced {}
-  saved = folder.files.read("catalog")
-  Store { folder, stamp, catalog: block.decode<Catalog>(saved, folder.files.name_of("catalog")) }
+// A command begins by finding the catalog, so if it's gone now, so has the store.
+fn load_catalog(folder: StoreFolder) -> Catalog {
+  file = folder.files.open("catalog") catch io.Error { reason: :missing, .. } { fail Replaced {} }
+  block.decode<Catalog>(file.read_all(), folder.files.name_of("catalog"))
 }
 
-fn Store.save_catalog(edit self) {
-  encoded = block.encode(@catalog)
-  @folder.save("catalog", encoded, @stamp)
-  saved = @folder.stamp() else fail Replaced {}
-  if saved.checksum != encoded.last_items(block.checksum_size) { fail Replaced {} }
-  @stamp = saved
-}
-
-// A replacement explains whatever else went wrong, but a check that can't be made hides nothing.
-fn Store.notice_replacement(self) {
-  @folder.check(@stamp) catch io.Error { .. } {}
+fn save_catalog(edit folder: StoreFolder, catalog: Catalog) {
+  folder.save_catalog(block.encode(catalog))
 }
 
 // A change that's been made mustn't be reported as failed. The next one tries this again.
-fn Store.clean_up(self) {
-  @remove_unused_files() catch io.Error(e) {
-    @notice_replacement()
+fn clean_up(folder: StoreFolder, catalog: Catalog) {
+  remove_unused_files(folder, catalog) catch io.Error(e) {
+    folder.notice_replacement()  // This failure stops here, so `watch` won't look into it.
     Log.line("sift: couldn't remove unused files: {e}")
   }
 }
 
 // Does nothing while there's a reader, which may be using an earlier catalog. One that starts later
 // loads this catalog, so it needn't be kept out.
-fn Store.remove_unused_files(self) {
+fn remove_unused_files(folder: StoreFolder, catalog: Catalog) {
   // No current document's segment is ever removed, and a power cut can't make it current again.
-  claim before Store.remove_segment_file(_, number) {
-    io.Folder.sync returned _ and every _, home in @catalog.homes { home.segment != number }
+  claim before remove_segment_file(_, number) {
+    io.Folder.sync returned _ and every _, home in catalog.homes { home.segment != number }
   }
 
-  segments = @folder.files.subfolder("segments")
+  segments = folder.files.subfolder("segments")
   if has_readers(segments) { return }
 
   names = segments.list_names()
-  for name in names { @remove_if_unfinished(name) }
+  for name in names { remove_if_unfinished(folder, name) }
   unused = names
     .filter_map(name => SegmentNumber.of(try name.to_int()))
-    .filter(number => not @catalog.segments.has(number))
+    .filter(number => not catalog.segments.has(number))
   if unused.is_empty() { return }
 
-  @folder.files.sync()  // Whoever saved this catalog may have been killed before it was durable.
-  for number in unused { @remove_segment_file(number) }
+  folder.files.sync()  // Whoever saved this catalog may have been killed before it was durable.
+  for number in unused { remove_segment_file(folder, number) }
   segments.sync()
 }
 
 // It's this writer's turn, so no other is in the middle of a save.
-fn Store.remove_if_unfinished(self, name: Str) {
-  if file_trees.is_unfinished(name) { @folder.remove("segments/{name}", @stamp) }
+fn remove_if_unfinished(folder: StoreFolder, name: Str) {
+  if file_trees.is_unfinished(name) { folder.remove("segments/{name}") }
 }
 
-fn Store.remove_segment_file(self, number: SegmentNumber) {
-  @folder.remove(segment_name(number), @stamp)
+fn remove_segment_file(folder: StoreFolder, number: SegmentNumber) {
+  folder.remove(segment_name(number))
 }
 
 fn segment_name(number: SegmentNumber) -> Text { "segments/{number}" }
 
 fn rules_name(version: Version) -> Text { "rules/{version}" }
 
-fn Store.save_rules(self, version: Version, published: Rules) {
-  @folder.save(rules_name(version), block.encode(published.file), @stamp)
+fn save_rules(folder: StoreFolder, version: Version, published: Rules) {
+  folder.save(rules_name(version), block.encode(published.file))
 }
 
 pub fn Store.rules(self, version: Version) -> Rules {
@@ -392,7 +384,7 @@ pub fn Store.publish(edit self, draft: Rules) {
   }
 
   // No earlier rule file is overwritten.
-  claim before Store.save_rules(_, version, _) { version > old @catalog.version }
+  claim before save_rules(_, version, _) { version > old @catalog.version }
 
   reviews = @examine(draft)
   prove every contents: Contents {
@@ -418,7 +410,7 @@ pub fn Store.publish(edit self, draft: Rules) {
   }
 
   @catalog.publish(reviews)
-  @save_rules(@catalog.version, draft)
+  save_rules(@folder, @catalog.version, draft)
 }
 
 // Saves the segment, and makes it the home of its documents.
@@ -435,7 +427,7 @@ pub fn Store.seal(edit self, built: Segment) {
   }
 
   // No earlier segment is overwritten.
-  claim before Store.save_segment(_, number, _) { number == old @catalog.next_segment }
+  claim before save_segment(_, number, _) { number == old @catalog.next_segment }
 
   // Its documents become the current ones, and no other changes.
   claim every contents: Contents {
@@ -455,12 +447,12 @@ pub fn Store.seal(edit self, built: Segment) {
     }
   }
 
-  @save_segment(@catalog.next_segment, built)
+  save_segment(@folder, @catalog.next_segment, built)
   @catalog.admit(built)
 }
 
-fn Store.save_segment(self, number: SegmentNumber, sealed: Segment) {
-  @folder.save(segment_name(number), segment_file.encode(sealed, number), @stamp)
+fn save_segment(folder: StoreFolder, number: SegmentNumber, sealed: Segment) {
+  folder.save(segment_name(number), segment_file.encode(sealed, number))
 }
 
 // Returns false if there's no such document.

@@ -106,16 +106,25 @@ test "a power cut loses no document after a cleanup that followed a killed chang
   put("first")
 
   // This change is killed before it has synced its catalog's new name.
-  folder = StoreFolder.open_to_edit("s")
-  var killed = load(folder)
-  killed.seal(segment.build([english("a", "second")], rules_of([]), 1))
-  killed.catalog.drop_vacant_segments()
-  io.save("s/next", block.encode(killed.catalog))
+  var opened = StoreFolder.open_to_edit("s")
+  opened.watch((edit folder) => {
+    loaded = load_in_turn(edit folder)
+    var killed = Store { folder, catalog: loaded }
+    killed.seal(segment.build([english("a", "second")], rules_of([]), 1))
+    killed.catalog.drop_vacant_segments()
+    io.save("s/next", block.encode(killed.catalog))
+  })
+
   io.rename("s/next", "s/catalog", durable: false)
 
-  load(folder).clean_up()
+  // The next one gets as far as its first cleanup.
+  opened.watch((edit folder) => {
+    loaded = load_in_turn(edit folder)
+    clean_up(folder, loaded)
+  })
+
   Disk.restart(each(0..10))
-  expect view("s", opened => opened.documents(["a"]))["a"].text == "second"
+  expect view("s", after => after.documents(["a"]))["a"].text == "second"
 }
 
 test "a waiting writer gets in between another's steps" {
