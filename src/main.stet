@@ -266,7 +266,7 @@ fn report_error(exit_code: u8, message: Str) -> u8 {
   io.report(exit_code, "sift: {system.unquoted_line(message)}")
 }
 
-fn main() -> u8 {
+pub fn main() -> u8 {
   command = cli.read<Command>("sift") catch e { return cli.report(e) }
   output = run(command) catch failure {
     return match failure {

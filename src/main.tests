@@ -8,47 +8,10 @@ import server/scenarios {
   write_file,
 }
 import ./samples { SampleLanguage, SampleRule, SampleWord, text_of }
-
-const first_rules = "[en]\nignore the\nending s\n[es]\nignore la\n"
-
-const second_rules = "{first_rules}[en]\nending ies = y\nsplit childcare = child care\n"
-
-const guidance = """
-  \{"id":"rent","language":"en","title":"Rent help","text":"The forms for families"}
-  \{"id":"care","language":"en","title":"Childcare","text":"One form for a family"}
-  \{"id":"renta","language":"es","title":"Ayuda","text":"La renta"}
-  """
-
-const food = `{"id":"food","language":"en","title":"Food help","text":"No forms"}`
-
-fn with_files(scene: fn()) {
-  files: List<(Str, [u8])> = [
-    ("v1", first_rules),
-    ("v2", second_rules),
-    ("guidance", guidance),
-    ("food", food),
-    ("bad", "[en]\nstrip s\n"),
-  ]
-  scenarios.run(main, autostart: false, files: files, scene)
-}
-
-// Runs a command that has to succeed, and returns what it printed.
-fn sift(arguments: Str, input: Str = "") -> Text {
-  outcome = run_command(arguments, input: input)
-  expect (outcome.exit_code, outcome.stderr) == (0, "")
-  outcome.stdout
-}
-
-// The store s has `guidance` in its first segment, and `food` in its second.
-fn with_store(scene: fn()) {
-  with_files(() => {
-    for command in ["init s v1", "add s guidance", "add s food"] { _ = sift(command) }
-    scene()
-  })
-}
-
-fn refused(message: Str) -> CommandResult {
-  CommandResult { exit_code: 1, stderr: "sift: {message}\n" }
+import ./scenes/helpers {
+  add_text, copy_store, failed, files_in, first_rules, food, footnote_rules, footnoted_guidance,
+  found, guidance, not_found, on_disk, refused, second_rules, sift, stored_bytes, with_files,
+  with_store, with_store_of, yoruba_job, yoruba_rules,
 }
 
 test "terms tries a rule file on some words" with scenarios {
@@ -58,8 +21,7 @@ test "terms tries a rule file on some words" with scenarios {
     expect run_command("terms bad en a") == refused(
       "bad:2: expected break, replace, join, word, split, ignore, keep, ending or min-stem"
     )
-    expect run_command("terms missing en a")
-      == CommandResult { exit_code: 3, stderr: "sift: \"missing\": no such file or folder\n" }
+    expect run_command("terms missing en a") == not_found("missing")
     expect run_command("terms v1 en").exit_code == 2
   })
 }
@@ -89,22 +51,8 @@ test "terms cuts words at the breaks that their language lists" with scenarios {
   })
 }
 
-const footnoted_guidance = """
-  \{"id":"snap","language":"en","title":"Food","text":"SNAP™ benefits¹"}
-  \{"id":"rent help","language":"en","title":"Rent","text":"Up to $500² for an apartment"}
-  """
-
-fn with_footnoted_store(scene: fn()) {
-  with_files(() => {
-    write_file("first", "[en]\nbreak ™ ¹\nending s\n")
-    expect sift("init s first") == "made a store with rules v1\n"
-    expect sift("add s -", footnoted_guidance) == "indexed 2 documents with rules v1\n"
-    scene()
-  })
-}
-
 test "a footnote mark that's a break hides no word of a text or a query" with scenarios {
-  with_footnoted_store(() => {
+  with_store_of(footnote_rules, footnoted_guidance, () => {
     expect sift("search s {each("snap benefits", "snap¹ benefits™")}")
       == "1.658  snap  en  rules v1  Food\n1 result\n"
     expect found("snap¹food") == "snap" and found("snap¹rent --any") == ""
@@ -114,7 +62,7 @@ test "a footnote mark that's a break hides no word of a text or a query" with sc
 test "adding or removing a break reindexes just the documents whose words it changes"
     with scenarios {
   left = "left to do: 1 document to reindex, 1 stale segment to clear\n"
-  with_footnoted_store(() => {
+  with_store_of(footnote_rules, footnoted_guidance, () => {
     write_file("second", "[en]\nbreak ™ ¹ ²\nending s\n")
     expect sift("preview s second")
       == "en  $500²  5002 -> 500  1 document\nif this were published, {left}"
@@ -186,10 +134,7 @@ const accented_guidance = """
 
 test "a search uses the listed words as replace leaves them, and rules prints them as written"
     with scenarios {
-  with_files(() => {
-    write_file("first", accented_rules)
-    expect sift("init s first") == "made a store with rules v1\n"
-    expect sift("add s -", accented_guidance) == "indexed 2 documents with rules v1\n"
+  with_store_of(accented_rules, accented_guidance, () => {
     expect sift("search s más inscripción --passages") == """
       0.641  escuela  es  rules v1  Escuela
         Las [inscripciones] abren en enero.
@@ -200,14 +145,9 @@ test "a search uses the listed words as replace leaves them, and rules prints th
   })
 }
 
-const yoruba_rules = "[yo]\nreplace ẹ = e\nreplace ọ = o\nreplace ṣ = s\nignore wọ́n\n"
-
-const yoruba_job = `{"id":"job","language":"yo","text":"Wọ́n ń wá iṣẹ́"}`
-
 test "a word is found by the spelling that replace gives it" with scenarios {
-  with_files(() => {
-    write_file("yo", yoruba_rules)
-    expect sift("terms yo yo iṣẹ́ isé ise\u{301} ise wọ́n wón won") == """
+  with_store_of(yoruba_rules, yoruba_job, () => {
+    expect sift("terms first yo iṣẹ́ isé ise\u{301} ise wọ́n wón won") == """
       iṣẹ́: isé
       isé: isé
       ise\u{301}: isé
@@ -218,8 +158,6 @@ test "a word is found by the spelling that replace gives it" with scenarios {
 
       """
 
-    expect sift("init s yo") == "made a store with rules v1\n"
-    _ = sift("add s -", yoruba_job)
     expect sift(`search s 'wón "wá isé"' --passages`)
       == "0.288  job  yo  rules v1\n  Wọ́n ń [wá] [iṣẹ́]\n1 result\n"
   })
@@ -266,11 +204,6 @@ test "search names the rules behind each result" with scenarios {
   })
 }
 
-fn found(query: Str) -> Text {
-  lines = sift("search s {query}").lines().map(line => "{line}")
-  lines[..lines.size - 1].map(line => line.words().list()[1]).sorted().join(" ")
-}
-
 test "search needs every word, unless any will do" with scenarios {
   with_store(() => {
     expect found("rent help") == "rent"
@@ -279,11 +212,6 @@ test "search needs every word, unless any will do" with scenarios {
     expect found("rent ayuda --any --language ES") == "renta"
     expect sift(each("search s the", "search s '?'", "search s ''")) == "0 results\n"
   })
-}
-
-// Adds an English document that has no title.
-fn add_text(id: DocumentId, text: Str) {
-  _ = sift("add s -", Document { id, language: "en", text }.to_json())
 }
 
 test "a word of several terms needs them all" with scenarios {
@@ -307,19 +235,15 @@ test "a word of several terms counts as often as the rarest of them" with scenar
 }
 
 test "equal scores go by id, even if their arithmetic rounds differently" with scenarios {
-  documents = [
-    samples.english("a", "rent x x x x"),
-    samples.english("b", "rent rent{" x".repeat(11)}"),
-  ]
-  with_files(() => {
-    write_file("yo", yoruba_rules)
-    _ = sift("init s yo")
-    expect sift("add s -", "{documents[0].to_json()}\n{documents[1].to_json()}\n{yoruba_job}\n")
-      == "indexed 3 documents with rules v1\n"
+  shorter = samples.english("a", "rent x x x x").to_json()
+  longer = samples.english("b", "rent rent{" x".repeat(11)}").to_json()
+  with_store_of(yoruba_rules, "{shorter}\n{longer}\n{yoruba_job}\n", () => {
     expect sift("search s rent") == "0.223  a  en  rules v1\n0.223  b  en  rules v1\n2 results\n"
     expect sift("search s rent --limit 1") == "0.223  a  en  rules v1\n1 of 2 results\n"
   })
 }
+
+const phrase_rules = "[en]\nbreak ¹\nending s\n"
 
 const phrase_guidance = """
   \{"id":"support","language":"en","title":"Child support","text":"A parent who lives elsewhere may owe child support¹ each month until the child turns 18. Bring proof of your income to the office."}
@@ -329,18 +253,9 @@ const phrase_guidance = """
   \{"id":"sea","language":"zh","title":"工伤","text":"海上工作人员可以申请。"}
   """
 
-fn with_phrase_store(scene: fn()) {
-  with_files(() => {
-    write_file("first", "[en]\nbreak ¹\nending s\n")
-    expect sift("init s first") == "made a store with rules v1\n"
-    expect sift("add s -", phrase_guidance) == "indexed 5 documents with rules v1\n"
-    scene()
-  })
-}
-
-// Leaves that store in the middle of a reindex, in which just "support" has the new rules.
+// Leaves a store of those in the middle of a reindex, in which just "support" has the new rules.
 fn start_ignoring_of_your() {
-  write_file("second", "[en]\nbreak ¹\nending s\nignore of your\n")
+  write_file("second", "{phrase_rules}ignore of your\n")
   expect sift("publish s second")
     == "published rules v2\nleft to do: 3 documents to reindex, 1 stale segment to clear\n"
   expect sift("reindex s --batch 1 --steps 1")
@@ -348,7 +263,7 @@ fn start_ignoring_of_your() {
 }
 
 test "a phrase finds its terms only in a row" with scenarios {
-  with_phrase_store(() => {
+  with_store_of(phrase_rules, phrase_guidance, () => {
     expect sift(`search s '"child support"'`) == """
       0.574  support  en  rules v1  Child support
       0.544  tax      en  rules v1  Tax
@@ -362,14 +277,14 @@ test "a phrase finds its terms only in a row" with scenarios {
 }
 
 test "a phrase that's never closed is refused" with scenarios {
-  with_phrase_store(() => {
+  with_store_of(phrase_rules, phrase_guidance, () => {
     expect run_command(`search s 'rent "child support'`)
       == refused("a phrase needs a closing quote at the end of its last word")
   })
 }
 
 test "during a reindex, a phrase is read by each segment's own rules" with scenarios {
-  with_phrase_store(() => {
+  with_store_of(phrase_rules, phrase_guidance, () => {
     start_ignoring_of_your()
     expect found("“proofs of income”") == "housing support"
     _ = sift("reindex s")
@@ -391,7 +306,7 @@ test "a phrase counts once for each start, in the title and in the text" with sc
 test "a phrase doesn't read a replaced copy's text" with scenarios {
   with_store(() => {
     add_text("rent", "Rent help")
-    var contents = read_file_bytes("s/segments/1") else panic("the store has this file")
+    var contents = stored_bytes("s/segments/1")
     contents[10] ^= 1  // This is in its block of documents.
     write_file("s/segments/1", contents)
     expect found("“rent help”") == "rent"
@@ -410,7 +325,7 @@ test "a phrase with no terms is ignored, and a repeated one adds nothing" with s
 }
 
 test "a passage shows why each result came up" with scenarios {
-  with_phrase_store(() => {
+  with_store_of(phrase_rules, phrase_guidance, () => {
     expect sift(`search s '"child support"' --passages`) == """
       0.574  support  en  rules v1  Child support
         … elsewhere may owe [child] [support¹] each month until the child …
@@ -433,7 +348,7 @@ test "a passage shows why each result came up" with scenarios {
 }
 
 test "a passage is marked by the rules that its result names" with scenarios {
-  with_phrase_store(() => {
+  with_store_of(phrase_rules, phrase_guidance, () => {
     start_ignoring_of_your()
     expect sift(`search s child '"proofs' of 'income"' --language en --explain --passages`) == """
       rules v1  en  child: child  "proofs of income": proof of income
@@ -777,7 +692,7 @@ test "two endings come out the same once their accents have joined their letters
 
 test "a correction whose id has a stray space is refused, with the rest of its input"
     with scenarios {
-  with_footnoted_store(() => {
+  with_store_of(footnote_rules, footnoted_guidance, () => {
     write_file(
       "correction",
       """
@@ -829,21 +744,22 @@ test "a change removes the files that earlier ones left" with scenarios {
   })
 }
 
+fn damaged(message: Str) -> CommandResult { failed(4, message) }
+
+fn garbled(file: Str) -> CommandResult { damaged("{file} is damaged") }
+
+fn missing(file: Str) -> CommandResult { damaged("{file} is missing, so the store is damaged") }
+
 test "a damaged file is named" with scenarios {
   (file, command) =
     each(("s/catalog", "list s"), ("s/rules/1", "add s food"), ("s/segments/2", "show s food"))
 
   with_store(() => {
-    var contents = read_file_bytes(file) else panic("the store has this file")
+    var contents = stored_bytes(file)
     contents[10] ^= 1
     write_file(file, contents)
-    expect run_command(command)
-      == CommandResult { exit_code: 4, stderr: "sift: {file} is damaged\n" }
+    expect run_command(command) == garbled(file)
   })
-}
-
-fn missing(file: Str) -> CommandResult {
-  CommandResult { exit_code: 4, stderr: "sift: {file} is missing, so the store is damaged\n" }
 }
 
 test "a segment's missing file is damage" with scenarios {
@@ -884,15 +800,15 @@ test "a command reports a missing file as damage exactly when it would a garbled
     _ = sift("publish s v2")
     copy_store("s", "sound")
     for file in files.words() { write_file(file, "garbled") }
-    garbled = run_command(command)
+    if_garbled = run_command(command)
 
     copy_store("sound", "s")
     on_disk(() => io.remove_tree(system.any_path(lost)))
     outcome = run_command(command)
-    if garbled.exit_code == 4 {
+    if if_garbled.exit_code == 4 {
       warning = "sift: couldn't remove unused files: \"s/segments\": no such file or folder\n"
       expect CommandResult { ..outcome, stderr: outcome.stderr.trim_prefix(warning) }
-        == missing(garbled.stderr.words().list()[1])
+        == missing(if_garbled.stderr.words().list()[1])
     } else {
       // With no folder for segments, there's nothing to save one in, or for a reader to lock.
       needs_folder = lost == "s/segments" and command != "remove s rent"
@@ -905,8 +821,7 @@ test "with no folder for segments, a reader that needs none of them names the fo
     with scenarios {
   with_store(() => {
     on_disk(() => io.remove_tree("s/segments"))
-    expect run_command("list s")
-      == CommandResult { exit_code: 3, stderr: "sift: \"s/segments\": no such file or folder\n" }
+    expect run_command("list s") == not_found("s/segments")
     expect run_command("show s nothing") == refused(`there's no document "nothing"`)
   })
 }
@@ -923,7 +838,7 @@ test "a file that's there but can't be read isn't damage" with scenarios {
 fn swap_first_segment(other_rules: Str, other_guidance: Str) {
   write_file("other", other_rules)
   for command in ["init t other", "add t -"] { _ = sift(command, other_guidance) }
-  write_file("s/segments/1", read_file_bytes("t/segments/1") else panic("it was just added"))
+  write_file("s/segments/1", stored_bytes("t/segments/1"))
 }
 
 test "verify notices a segment from another store, whose checksums are right" with scenarios {
@@ -947,22 +862,20 @@ test "verify notices a segment from another store, whose checksums are right" wi
     expect sift("verify s") == "every segment matches a fresh index of its documents\n"
 
     swap_first_segment(other_rules, other_guidance)
-    expect run_command("verify s")
-      == CommandResult { exit_code: 4, stderr: "sift: segment 1 {problem}\n" }
+    expect run_command("verify s") == damaged("segment 1 {problem}")
   })
 }
 
 test "a segment from another store can't bring a removed document back" with scenarios {
-  (preparation, command) =
-    each(("status s", "compact s"), ("publish s v2", "reindex s"), ("status s", "show s renta"))
+  command = each("compact s", "reindex s", "show s renta")
   other_guidance = each(guidance.replace(`"renta"`, `"rent"`), guidance.lines()[..2].join("\n"))
   with_store(() => {
-    for step in ["remove s rent care", preparation] { _ = sift(step) }
+    _ = sift("remove s rent care")
+    if command == "reindex s" { _ = sift("publish s v2") }  // This gives it work to do.
     before = sift("list s")
 
     swap_first_segment(first_rules, other_guidance)
-    expect run_command(command)
-      == CommandResult { exit_code: 4, stderr: "sift: s/segments/1 is damaged\n" }
+    expect run_command(command) == garbled("s/segments/1")
     expect sift("list s") == before
   })
 }
@@ -972,18 +885,15 @@ test "a search reports a segment that has words in a document with none" with sc
     _ = sift("init s v1")
     _ = sift("add s -", guidance.replace("Ayuda", "").replace("La renta", "La"))
     swap_first_segment(first_rules, guidance)
-    expect run_command("search s renta")
-      == CommandResult { exit_code: 4, stderr: "sift: s/segments/1 is damaged\n" }
+    expect run_command("search s renta") == garbled("s/segments/1")
   })
 }
 
 test "a segment that was built by other rules isn't merged" with scenarios {
   with_store(() => {
     swap_first_segment("", guidance)
-    expect run_command("compact s") == CommandResult {
-      exit_code: 4,
-      stderr: "sift: segment 1 differs from a fresh index of its documents\n",
-    }
+    expect run_command("compact s")
+      == damaged("segment 1 differs from a fresh index of its documents")
   })
 }
 
@@ -1010,7 +920,7 @@ test "with a file from another store, a command succeeds or reports damage that 
   with_files(() => {
     ours.make("s")
     theirs.make("t")
-    write_file("s/{file}", read_file_bytes("t/{file}") else panic("both stores have this file"))
+    write_file("s/{file}", stored_bytes("t/{file}"))
 
     is_damaged = run_command("verify s").exit_code == 4
     for command in [
@@ -1029,30 +939,55 @@ test "with a file from another store, a command succeeds or reports damage that 
   })
 }
 
-// An earlier build saved this store in the middle of a reindex, and gave these answers. It has
-// every kind of rule, superseded copies, and a segment of several blocks. Never save it again to
-// make the test pass, since people have stores like it. For a new format, add another beside it.
-const saved_store = embed "../test/saved/store/"
-const saved_session: [u8] = embed "../test/saved/session.txt"
+const saved_files = embed "../test/saved/"
 
-test "a store that an earlier build saved still answers as it did" with scenarios {
-  replay(saved_store, saved_session)
+// An earlier build saved each of these in the middle of a reindex, and gave the answers in its
+// session.txt. Never save one again to make a test pass, since people have stores like it. For a
+// new format, add another.
+table SavedStore | folder: Str {
+  // It has every kind of rule, superseded copies, and a segment of several blocks.
+  earliest       | ""
+  // Its rule files have comments after rules and lone carriage returns, and its ids have stray
+  // spaces and direction marks.
+  lenient        | "lenient/"
+  // It's from before `replace` applied to listed words. Its first rule file would now be refused,
+  // and its second would give other terms.
+  accents        | "accents/"
+  // It's from before accents joined their letters after `replace`. Its first rule file has no such
+  // line, its second would now be refused, and its third would give other terms.
+  tones          | "tones/"
 }
 
-test "a store that an earlier build saved answers phrases with no reindex" with scenarios {
-  with_saved_store(saved_store, () => {
-    expect found("“city news” “q112 q113” “住房” --any") == "news/en office/16 rent/zh"
-    expect found("“news city” “q112 q114” “房住” --any") == ""
+fn with_saved_store(saved: SavedStore, scene: fn()) {
+  with_files(() => {
+    _ = sift("init s v1")  // This makes the empty folder, which git doesn't keep.
+    for (path, contents) in saved_files {
+      name = path.strip_prefix("{saved.folder}store/") else continue
+      write_file("s/{name}", contents)
+    }
+
+    scene()
   })
 }
 
-// The same goes for this one. Its rule files have comments after rules and lone carriage returns,
-// and its ids have stray spaces and direction marks.
-const lenient_store = embed "../test/saved/lenient/store/"
-const lenient_session: [u8] = embed "../test/saved/lenient/session.txt"
+test "each store that an earlier build saved still answers as it did" with scenarios {
+  saved = each(SavedStore.all)
+  (_, session) = saved_files.first_where(((path, _)) => path == "{saved.folder}session.txt")
+    else panic("each saved store has a session")
 
-test "a saved store still works, though its rule files and ids have mistakes" with scenarios {
-  replay(lenient_store, lenient_session)
+  with_saved_store(saved, () => {
+    for exchange in session.utf8_lossy().trim_prefix("$ ").split_text("$ ") {
+      (command, printed) = exchange.cut('\n')
+      expect printed == sift(command)
+    }
+  })
+}
+
+test "a store that an earlier build saved answers phrases with no reindex" with scenarios {
+  with_saved_store(:earliest, () => {
+    expect found("“city news” “q112 q113” “住房” --any") == "news/en office/16 rent/zh"
+    expect found("“news city” “q112 q114” “房住” --any") == ""
+  })
 }
 
 test "add refuses an id that looks like another, even if the store has it" with scenarios {
@@ -1062,24 +997,16 @@ test "add refuses an id that looks like another, even if the store has it" with 
     ("ca\u{200E}re", "an id can't have a direction mark"),
   )
 
-  with_saved_store(lenient_store, () => {
+  with_saved_store(:lenient, () => {
     expect run_command("add s -", input: sift("show s '{id}'")) == refused("-:1: {message}")
   })
 }
 
-// This one was saved before `replace` applied to listed words. Its first rule file would now be
-// refused, and its second would give other terms.
-const accents_store = embed "../test/saved/accents/store/"
-const accents_session: [u8] = embed "../test/saved/accents/session.txt"
-
-test "a saved version's listed words keep the meaning that they had" with scenarios {
-  replay(accents_store, accents_session)
-}
-
 test "publishing a saved version's file again gives searches the terms that terms shows"
     with scenarios {
-  with_saved_store(accents_store, () => {
-    _ = sift(each("status s", "reindex s"))
+  finishes_reindex_first = each(false, true)
+  with_saved_store(:accents, () => {
+    if finishes_reindex_first { _ = sift("reindex s") }
     write_file("same", sift("rules s"))
     expect sift("preview s same").contains("inscripción -> inscripcion")
     expect sift("publish s same").starts_with("published rules v3\n")
@@ -1099,7 +1026,7 @@ test "publishing a saved version's file again gives searches the terms that term
 
 test "publishing a saved version's file again reindexes just the documents that it changes"
     with scenarios {
-  with_saved_store(accents_store, () => {
+  with_saved_store(:accents, () => {
     _ = sift("reindex s")
     write_file("same", sift("rules s"))
     expect sift("publish s same")
@@ -1109,24 +1036,15 @@ test "publishing a saved version's file again reindexes just the documents that 
 
 test "publishing a saved version's file again makes one new version if it has a replace line"
     with scenarios {
-  with_saved_store(saved_store, () => {
+  with_saved_store(:earliest, () => {
     write_file("same", sift("rules s"))
     expect sift("publish s same").starts_with("published rules v3\n")
     expect sift("publish s same").starts_with("no change from rules v3\n")
   })
 }
 
-// This one was saved before accents joined their letters after `replace`. Its first rule file has
-// no such line, its second would now be refused, and its third would give other terms.
-const tones_store = embed "../test/saved/tones/store/"
-const tones_session: [u8] = embed "../test/saved/tones/session.txt"
-
-test "a saved version's replace lines keep the meaning that they had" with scenarios {
-  replay(tones_store, tones_session)
-}
-
 test "publishing a saved version's file again joins its accents" with scenarios {
-  with_saved_store(tones_store, () => {
+  with_saved_store(:tones, () => {
     write_file("same", sift("rules s"))
     expect sift("publish s same")
       == "published rules v4\nleft to do: 3 documents to reindex, 2 stale segments to clear\n"
@@ -1140,28 +1058,11 @@ test "publishing a saved version's file again joins its accents" with scenarios 
 
 test "publishing a saved version's file again does nothing if it has no replace line"
     with scenarios {
-  with_saved_store(tones_store, () => {
+  with_saved_store(:tones, () => {
     _ = sift("init t v1")
-    write_file("t/rules/1", read_file_bytes("s/rules/1") else panic("the store has this file"))
+    write_file("t/rules/1", stored_bytes("s/rules/1"))
     write_file("same", sift("rules t"))
     expect sift("publish t same").starts_with("no change from rules v1\n")
-  })
-}
-
-fn with_saved_store(store_files: [(Str, [u8])], scene: fn()) {
-  with_files(() => {
-    _ = sift("init s v1")  // This makes the empty folder, which git doesn't keep.
-    for (name, contents) in store_files { write_file("s/{name}", contents) }
-    scene()
-  })
-}
-
-fn replay(store_files: [(Str, [u8])], session: [u8]) {
-  with_saved_store(store_files, () => {
-    for exchange in session.utf8_lossy().trim_prefix("$ ").split_text("$ ") {
-      (command, printed) = exchange.cut('\n')
-      expect printed == sift(command)
-    }
   })
 }
 
@@ -1247,16 +1148,9 @@ fn expect_quick_searches_during(command: Str) {
 }
 
 test "a search never waits for a writer's disk" with scenarios {
-  (preparation, command) = each(
-    ("status s", "compact s"),
-    ("status s", "add s guidance"),
-    ("status s", "remove s food"),
-    ("status s", "publish s v2"),
-    ("publish s v2", "reindex s"),
-  )
-
+  command = each("compact s", "add s guidance", "remove s food", "publish s v2", "reindex s")
   with_store(() => {
-    _ = sift(preparation)
+    if command == "reindex s" { _ = sift("publish s v2") }  // This gives it work to do.
     write_file("s/segments/9", "from an interrupted change")
     expect_quick_searches_during(command)
   })
@@ -1306,30 +1200,7 @@ fn in_both_stores(command: Str) -> (Text, Text) {
   (sift(command.replace("STORE", "s")), sift(command.replace("STORE", "t")))
 }
 
-const replaced = CommandResult {
-  exit_code: 3,
-  stderr: "sift: the store was replaced while this command ran\n",
-}
-
-fn on_disk<R>(work: fn() -> R fails io.Error) -> R {
-  scenarios.main_host().run_function(() => work() catch e { panic("{e}") })
-}
-
-fn files_in(folder: Str) -> Map<Text, List<u8>> {
-  on_disk(() => {
-    found = io.walk("./{folder}", _ => true).filter(entry => entry.stat.kind is :file)
-    Map.of(found, entry => (entry.name, io.read(entry.path)))
-  })
-}
-
-// As `cp -r FROM/. TO` does.
-fn copy_store(from: Str, to: Str) {
-  for name in ["queue", "rules", "segments"] {
-    on_disk(() => io.make_folders("./{to}/{name}", durable: false))
-  }
-
-  for name, contents in files_in(from) { write_file("{to}/{name}", contents) }
-}
+const replaced = failed(3, "the store was replaced while this command ran")
 
 fn move(from: Str, to: Str) {
   on_disk(() => io.rename("./{from}", "./{to}", durable: false))
