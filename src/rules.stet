@@ -89,13 +89,11 @@ fn parse_replacements(lines: [Str], origin: Origin) -> Map<Language, List<Replac
     trimmed = unicode.trim(line)
     if trimmed.starts_with("[") {
       languages.clear()  // Even a bad heading ends the section before it.
-    } else if not trimmed.starts_with("replace") {
+    } else if Keyword.of(trimmed) != :replace {
       continue
     }
 
     rule = (parse_line(line, origin, edit languages) catch _ { continue }) else continue
-    if rule.keyword != "replace" { continue }
-
     replacements = rule.replacements() catch _ { continue }
     for tag in languages { by_language.get_or_insert(tag, []).extend(replacements) }
   }
@@ -113,7 +111,7 @@ fn add_line(
   rule = parse_line(line, origin, edit languages) else return
   for tag in languages {
     edit table = tables.get_or_insert_by(tag, () => Table {})
-    if respells_lists and rule.lists_words() and not table.respeller.is_empty() {
+    if respells_lists and rule.keyword.lists_words and not table.respeller.is_empty() {
       add_rule(edit table, rule.respelled(table.respeller))
     } else {
       add_rule(edit table, rule)
@@ -144,31 +142,47 @@ fn parse_heading(line: Str) -> List<Language> {
   Set.of(tags.map(tag => language.parse(tag) else fail Mistake.bad_heading)).into_list()
 }
 
+// `lists_words` is whether a rule's items are words, which go through `replace` as a text's do.
+// `allows_hash` is whether those before its `=` may begin with #.
+table Keyword | text: Str  | lists_words: Bool | allows_hash: Bool {
+  break_at    | "break"    | false             | false
+  replace     | "replace"  | false             | true
+  join        | "join"     | false             | true
+  word        | "word"     | true              | false
+  split       | "split"    | true              | false
+  ignore      | "ignore"   | true              | false
+  keep        | "keep"     | true              | false
+  ending      | "ending"   | true              | false
+  min_stem    | "min-stem" | false             | false
+}
+
+// Returns the keyword that's the first word of a trimmed line.
+fn Keyword.of(line: Str) -> Keyword? {
+  (first, _) = unicode.split_prefix_where(line, c => not c.is_space())
+  Keyword.all.first_where(keyword => keyword.text == first)
+}
+
 // A line of the form `KEYWORD WORD... [= RESULT...]`.
-type Rule { keyword: Text, words: List<Text>, results: List<Text>? }
+type Rule { keyword: Keyword, words: List<Text>, results: List<Text>? }
 
 fn parse_rule(line: Str, origin: Origin) -> Rule {
+  keyword = Keyword.of(line)
   fields = unicode.words(line)
-  if origin is :draft and has_comment(fields) { fail Mistake.trailing_comment }
-
   equals = fields.find("=")
   words_end = equals else fields.size
+
+  may_be_comment = if keyword?.allows_hash == true { fields[words_end..] } else { fields[..] }
+  if origin is :draft and may_be_comment.any(field => field.starts_with("#")) {
+    fail Mistake.trailing_comment
+  }
+
   if words_end < 2 { fail Mistake.no_words }
 
   // A break is taken as it's written, since normalizing would turn ² into any other 2.
-  keyword = fields[0]
   written = fields[1..words_end]
-  Rule {
-    keyword,
-    words: if keyword == "break" { written.map(word => "{word}") } else { normalize_all(written) },
-    results: equals.map(at => normalize_all(fields[at + 1..])),
-  }
-}
-
-// A word that begins with # starts a comment, unless `join` lists it or `replace` looks for it.
-fn has_comment(fields: [Str]) -> Bool {
-  start = if fields is ["join" | "replace", ..] { fields.find("=") else fields.size } else { 0 }
-  fields[start..].any(field => field.starts_with("#"))
+  words = if keyword == :break_at { written.map(word => "{word}") } else { normalize_all(written) }
+  results = equals.map(at => normalize_all(fields[at + 1..]))
+  Rule { keyword: keyword else fail Mistake.unknown_rule, words, results }
 }
 
 fn normalize_all(fields: [Str]) -> List<Text> {
@@ -176,8 +190,6 @@ fn normalize_all(fields: [Str]) -> List<Text> {
   if words.has("") { fail Mistake.invisible_word }
   words
 }
-
-fn Rule.lists_words(self) -> Bool { @keyword is "word" | "split" | "ignore" | "keep" | "ending" }
 
 fn Rule.respelled(self, respeller: Respeller) -> Rule {
   Rule {
@@ -195,39 +207,38 @@ fn respell_all(listed: [Text], respeller: Respeller) -> List<Text> {
 
 fn add_rule(edit table: Table, rule: Rule) {
   match rule.keyword {
-    "break" => for word in rule.only_words() {
+    :break_at => for word in rule.only_words() {
       [character] = word.char_list() else fail Mistake.bad_break
       if not is_visible(character) { fail Mistake.bad_break }
       table.breaks.add(character)
     }
-    "replace" => _ = rule.replacements()  // `parse_replacements` has added them.
-    "join" => for word in rule.only_words() {
+    :replace => _ = rule.replacements()  // `parse_replacements` has added them.
+    :join => for word in rule.only_words() {
       [sign] = word.char_list() else fail Mistake.bad_join
       table.joiners.add(sign)
     }
-    "word" => for word in rule.only_words() { table.dictionary.add(word) }
-    "split" => {
+    :word => for word in rule.only_words() { table.dictionary.add(word) }
+    :split => {
       parts = rule.results else fail Mistake.bad_split
       if rule.words.size != 1 or parts.is_empty() { fail Mistake.bad_split }
       if table.compounds.put(rule.words[0], parts) is some(earlier) and earlier != parts {
         fail Mistake.contradiction
       }
     }
-    "ignore" => table.ignored.extend(rule.only_words())
-    "keep" => table.kept.extend(rule.only_words())
-    "ending" => for ending in rule.words {
-      replacement = rule.replacement() else fail Mistake.bad_ending
+    :ignore => table.ignored.extend(rule.only_words())
+    :keep => table.kept.extend(rule.only_words())
+    :ending => for ending in rule.words {
+      replacement = rule.only_result() else fail Mistake.bad_ending
       if table.endings.put(ending, replacement) is some(earlier) and earlier != replacement {
         fail Mistake.contradiction
       }
     }
-    "min-stem" => {
+    :min_stem => {
       [digits] = rule.only_words() else fail Mistake.bad_min_stem
       count = digits.to_int() else fail Mistake.bad_min_stem
       if count < 1 { fail Mistake.bad_min_stem }
       table.min_stem = Size.of(count) else fail Mistake.bad_min_stem
     }
-    else => fail Mistake.unknown_rule
   }
 }
 
@@ -246,17 +257,17 @@ fn Rule.only_words(self) -> [Text] {
 
 fn Rule.replacements(self) -> List<Replacement> {
   if @results is none { fail Mistake.bad_replace }
-  by = @replacement() else fail Mistake.bad_replace
+  by = @only_result() else fail Mistake.bad_replace
   @words.map(letters => Replacement { letters, by })
 }
 
 // Returns the one text after the `=`, which is empty if it's left out, or none if there are
 // several.
-fn Rule.replacement(self) -> Str? {
+fn Rule.only_result(self) -> Str? {
   results = @results else return ""
   match results {
     [] => ""
-    [replacement] => replacement
+    [only] => only
     else => none
   }
 }

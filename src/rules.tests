@@ -240,14 +240,14 @@ table Heading | tags: Str {
   both        | "es pt"
 }
 
-type Keyword = replace | word | split | ignore | keep | ending
+type SampleKeyword = replace | word | split | ignore | keep | ending
 
 // A heading and one rule.
-data Section { heading: Heading, keyword: Keyword, word: Letters, result: Letters? }
+data SampleSection { heading: Heading, keyword: SampleKeyword, word: Letters, result: Letters? }
 
-type Sections = List<Section> where it.size <= 8
+type SampleSections = List<SampleSection> where it.size <= 8
 
-fn Section.words(self) -> List<Text> {
+fn SampleSection.words(self) -> List<Text> {
   match (@keyword, @result) {
     (:replace | :split | :ending, some(result)) => [@word.text, result.text]
     (:split, none) => [@word.text, "c"]
@@ -255,12 +255,12 @@ fn Section.words(self) -> List<Text> {
   }
 }
 
-fn Section.with_words(self, words: [Text]) -> Text {
+fn SampleSection.with_words(self, words: [Text]) -> Text {
   equals = if @keyword is :replace | :split | :ending { "=" } else { "" }
   "[{@heading.tags}]\n{@keyword.name} {words[0]} {equals} {words[1..].join(" ")}\n"
 }
 
-fn respell_by_hand(word: Str, tag: Language, sections: [Section]) -> Text {
+fn respell_by_hand(word: Str, tag: Language, sections: [SampleSection]) -> Text {
   var spelling: Text = word
   for section in sections {
     if section.keyword is :replace and section.heading.tags.contains(tag) {
@@ -273,7 +273,7 @@ fn respell_by_hand(word: Str, tag: Language, sections: [Section]) -> Text {
 
 // The file that a translator had to write for one language, when listed words were only folded.
 // Lines keep their numbers, and one with an emptied word is a mistake.
-fn file_by_hand(tag: Language, sections: [Section]) -> RuleFile {
+fn file_by_hand(tag: Language, sections: [SampleSection]) -> RuleFile {
   written = sections.map(section => {
     if not section.heading.tags.contains(tag) { return "\n\n" }
     if section.keyword is :replace { return section.with_words(section.words()) }
@@ -286,12 +286,12 @@ fn file_by_hand(tag: Language, sections: [Section]) -> RuleFile {
 }
 
 test "a file has the tables, or the first bad line, that respelling its lists by hand gives" (
-  others: Sections,
-  replacements: [(Section, u8); 3],
+  others: SampleSections,
+  replacements: [(SampleSection, u8); 3],
 ) {
-  var sections: List<Section> = others
+  var sections: List<SampleSection> = others
   for (section, at) in replacements {
-    sections.insert(Int(at) % (sections.size + 1), Section { ..section, keyword: :replace })
+    sections.insert(Int(at) % (sections.size + 1), SampleSection { ..section, keyword: :replace })
   }
 
   var expected = Tables(), bad_lines = List<Int>()
@@ -321,6 +321,10 @@ test "a mistake is reported with its line" {
     ("[]", Mistake.bad_heading),
     ("[en,es]", Mistake.bad_heading),
     ("strip s", Mistake.unknown_rule),
+    ("break_at ™", Mistake.unknown_rule),
+    ("strip # s", Mistake.trailing_comment),
+    ("strip", Mistake.no_words),
+    ("strip \u{AD}", Mistake.invisible_word),
     ("ignore", Mistake.no_words),
     ("= a", Mistake.no_words),
     ("replace \u{AD} = a", Mistake.invisible_word),
