@@ -55,85 +55,94 @@ pub table Mistake   | message: Str {
 
 pub data InvalidRule { line_number: Int, mistake: Mistake }
 
+// How a file is read.
+data Dialect {
+  is_strict: Bool,  // whether a lone carriage return, or a comment after a rule, is a mistake
+  respells_lists: Bool,
+  rejoins_accents: Bool,
+}
+
+fn RuleFile.dialect(self, is_strict: Bool) -> Dialect {
+  Dialect { is_strict, respells_lists: @respells_lists, rejoins_accents: @rejoins_accents }
+}
+
 pub fn parse(source: Str) -> Rules {
-  parse_file(RuleFile { source, respells_lists: true, rejoins_accents: true }, :draft)
+  file = RuleFile { source, respells_lists: true, rejoins_accents: true }
+  tables = parse_tables(source, file.dialect(is_strict: true))
+  Rules { file, tables }
 }
 
 // Earlier builds saved files that `parse` refuses. Those have to keep the meaning that they had,
 // since segments were built by it.
-pub fn parse_saved(file: RuleFile) -> Rules { parse_file(file, :saved) }
-
-type Origin = draft | saved
-
-fn parse_file(file: RuleFile, origin: Origin) -> Rules {
-  lines = file.source.trim_prefix("\u{FEFF}").lines()
-  var tables = Tables(), languages = List<Language>()
-  for (tag, replacements) in take parse_replacements(lines, origin).into_list() {
-    tables[tag] = Table { respeller: Respeller.of(replacements, file.rejoins_accents) }
-  }
-
-  for index, line in lines {
-    add_line(edit tables, line, origin, file.respells_lists, edit languages) catch mistake {
-      fail InvalidRule { line_number: index + 1, mistake }
-    }
-  }
-
+pub fn parse_saved(take file: RuleFile) -> Rules {
+  tables = parse_tables(file.source, file.dialect(is_strict: false))
   Rules { file, tables }
 }
 
-// Reads just the `replace` lines, since they count for the words above them too. A mistake is left
-// for the full reading, which may find an earlier one.
-fn parse_replacements(lines: [Str], origin: Origin) -> Map<Language, List<Replacement>> {
-  var by_language = Map<Language, List<Replacement>>(), languages = List<Language>()
-  for line in lines {
-    trimmed = unicode.trim(line)
-    if trimmed.starts_with("[") {
-      languages.clear()  // Even a bad heading ends the section before it.
-    } else if Keyword.of(trimmed) != :replace {
-      continue
-    }
-
-    rule = (parse_line(line, origin, edit languages) catch _ { continue }) else continue
-    replacements = rule.replacements() catch _ { continue }
-    for tag in languages { by_language.get_or_insert(tag, []).extend(replacements) }
+// The `replace` lines count for the words above them too, so a table starts with all of its own.
+fn parse_tables(source: Str, dialect: Dialect) -> Tables {
+  Outline { sections, replacements, first_mistake } = Outline.of(source, dialect)
+  var tables = Tables()
+  for (tag, own) in take replacements.into_list() {
+    tables[tag] = Table { respeller: Respeller.of(own, dialect.rejoins_accents) }
   }
 
-  by_language
-}
-
-fn add_line(
-  edit tables: Tables,
-  line: Str,
-  origin: Origin,
-  respells_lists: Bool,
-  edit languages: List<Language>,
-) {
-  rule = parse_line(line, origin, edit languages) else return
-  for tag in languages {
-    edit table = tables.get_or_insert_by(tag, () => Table {})
-    if respells_lists and rule.keyword.lists_words and not table.respeller.is_empty() {
-      add_rule(edit table, rule.respelled(table.respeller))
-    } else {
-      add_rule(edit table, rule)
+  for section in sections {
+    for (line_number, line) in section.lines {
+      add_line(edit tables, line, section.languages, dialect) catch mistake {
+        fail InvalidRule { line_number, mistake }
+      }
     }
   }
+
+  if first_mistake is some(invalid) { fail invalid }
+  tables
 }
 
-// Returns none for a heading, a comment or a blank line. `languages` are those of the latest
-// heading.
-fn parse_line(untrimmed: Str, origin: Origin, edit languages: List<Language>) -> Rule? {
-  if origin is :draft and untrimmed.has('\r') { fail Mistake.lone_return }
+// A file whose headings and `replace` lines have been read. Its sections have the other rules that
+// come before the first mistake in those, since one of them may be an earlier mistake.
+type Outline {
+  sections: List<Section>,
+  replacements: Map<Language, List<Replacement>> = Map(),
+  first_mistake: InvalidRule? = none,
+}
+
+// The lines under one heading, with their numbers. A bad or missing heading gives no languages.
+type Section { languages: List<Language> = [], lines: List<(Int, Str)> = [] }
+
+fn Outline.of(source: Str, dialect: Dialect) -> Outline {
+  var outline = Outline { sections: [Section {}] }
+  for index, line in source.trim_prefix("\u{FEFF}").lines() {
+    line_number = index + 1
+    outline.add(line_number, line, dialect) catch mistake {
+      outline.first_mistake = outline.first_mistake else InvalidRule { line_number, mistake }
+    }
+  }
+
+  outline
+}
+
+fn Outline.add(edit self, line_number: Int, untrimmed: Str, dialect: Dialect) {
+  from untrimmed
 
   line = unicode.trim(untrimmed)
-  if line.is_empty() or line.starts_with("#") { return none }
+  is_heading = line.starts_with("[")
+  if is_heading { @sections.push(Section {}) }  // Even a bad heading ends the section before it.
 
-  if line.starts_with("[") {
-    languages = parse_heading(line)
-    return none
+  if dialect.is_strict and untrimmed.has('\r') { fail Mistake.lone_return }
+  if line.is_empty() or line.starts_with("#") { return }
+
+  edit section = @sections[@sections.size - 1]
+  if is_heading {
+    section.languages = parse_heading(line)
+  } else if section.languages.is_empty() {
+    fail Mistake.no_heading
+  } else if Keyword.of(line) == :replace {
+    added = parse_rule(line, dialect).replacements()
+    for tag in section.languages { @replacements.get_or_insert(tag, []).extend(added) }
+  } else if @first_mistake is none {
+    section.lines.push((line_number, line))
   }
-
-  if languages.is_empty() { fail Mistake.no_heading }
-  parse_rule(line, origin)
 }
 
 fn parse_heading(line: Str) -> List<Language> {
@@ -165,14 +174,14 @@ fn Keyword.of(line: Str) -> Keyword? {
 // A line of the form `KEYWORD WORD... [= RESULT...]`.
 type Rule { keyword: Keyword, words: List<Text>, results: List<Text>? }
 
-fn parse_rule(line: Str, origin: Origin) -> Rule {
+fn parse_rule(line: Str, dialect: Dialect) -> Rule {
   keyword = Keyword.of(line)
   fields = unicode.words(line)
   equals = fields.find("=")
   words_end = equals else fields.size
 
   may_be_comment = if keyword?.allows_hash == true { fields[words_end..] } else { fields[..] }
-  if origin is :draft and may_be_comment.any(field => field.starts_with("#")) {
+  if dialect.is_strict and may_be_comment.any(field => field.starts_with("#")) {
     fail Mistake.trailing_comment
   }
 
@@ -205,6 +214,18 @@ fn respell_all(listed: [Text], respeller: Respeller) -> List<Text> {
   words
 }
 
+fn add_line(edit tables: Tables, line: Str, languages: [Language], dialect: Dialect) {
+  rule = parse_rule(line, dialect)
+  for tag in languages {
+    edit table = tables.get_or_insert_by(tag, () => Table {})
+    if dialect.respells_lists and rule.keyword.lists_words and not table.respeller.is_empty() {
+      add_rule(edit table, rule.respelled(table.respeller))
+    } else {
+      add_rule(edit table, rule)
+    }
+  }
+}
+
 fn add_rule(edit table: Table, rule: Rule) {
   match rule.keyword {
     :break_at => for word in rule.only_words() {
@@ -212,7 +233,7 @@ fn add_rule(edit table: Table, rule: Rule) {
       if not is_visible(character) { fail Mistake.bad_break }
       table.breaks.add(character)
     }
-    :replace => _ = rule.replacements()  // `parse_replacements` has added them.
+    :replace => panic("an outline takes the replace lines out of its sections")
     :join => for word in rule.only_words() {
       [sign] = word.char_list() else fail Mistake.bad_join
       table.joiners.add(sign)
