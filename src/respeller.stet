@@ -47,14 +47,7 @@ pub fn Respeller.of(
     sizes.add(replacement.letters.size)
   }
 
-  Respeller {
-    // With no replacements it means the same either way, so it's equal too.
-    rejoins_accents: rejoins_accents and not replacements.is_empty(),
-    tied: tied_letters(replacements),
-    replacements,
-    positions,
-    sizes,
-  }
+  Respeller { tied: tied_letters(replacements), replacements, rejoins_accents, positions, sizes }
 }
 
 fn tied_letters(replacements: [Replacement]) -> Set<Int> {

@@ -9,7 +9,7 @@ import ./respeller { Replacement, Respeller }
 pub type Version = Int where it >= 1
 
 // What a store keeps of a version. Segments were built by the meaning that its file had then, so a
-// change to that meaning needs a field here.
+// change to that meaning needs a field here, and a look at `Rules.is_same_as`.
 pub data RuleFile {
   source: Text,
   respells_lists: Bool,           // whether listed words go through `replace`
@@ -29,9 +29,14 @@ pub fn Rules.terms(self, language: Language, word: Str) -> List<Text> {
   if @tables.get(language) is some(table) { table.terms(word) } else { plain_table.terms(word) }
 }
 
-// One text can have two meanings, if an earlier build saved it.
+// One text can have two meanings, if an earlier build saved it. The builds differ only in what they
+// make of `replace` lines, so a text with none means the same in them all.
 pub fn Rules.is_same_as(self, other: Rules) -> Bool {
-  @file.source == other.file.source and @tables == other.tables
+  if @tables.all((_, table) => table.respeller.is_empty()) {
+    @file.source == other.file.source
+  } else {
+    @file == other.file
+  }
 }
 
 pub table Mistake   | message: Str {
