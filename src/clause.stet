@@ -51,24 +51,24 @@ pub type Reading = List<List<Text>>
 pub spec fn is_reading(
   reading: Reading,
   clauses: [Clause],
-  tables: Rules,
+  rules: Rules,
   language: Language,
 ) -> Bool {
   reading.size == clauses.size
-    and every at, wanted in clauses { reading[at] == clause_terms(tables, language, wanted) }
+    and every at, wanted in clauses { reading[at] == clause_terms(rules, language, wanted) }
 }
 
-pub fn read_all(clauses: [Clause], tables: Rules, language: Language) -> Reading {
-  claim is_reading(result, clauses, tables, language)
+pub fn read_all(clauses: [Clause], rules: Rules, language: Language) -> Reading {
+  claim is_reading(result, clauses, rules, language)
 
-  clauses.map(wanted => wanted.terms(tables, language))
+  clauses.map(wanted => wanted.terms(rules, language))
 }
 
-pub fn Clause.terms(self, tables: Rules, language: Language) -> List<Text> {
-  claim result == clause_terms(tables, language, self)
+pub fn Clause.terms(self, rules: Rules, language: Language) -> List<Text> {
+  claim result == clause_terms(rules, language, self)
 
   match self {
-    :word(word) => tables.terms(language, word)
-    :phrase(words) => words.flat_map(word => tables.terms(language, word))
+    :word(word) => rules.terms(language, word)
+    :phrase(words) => words.flat_map(word => rules.terms(language, word))
   }
 }

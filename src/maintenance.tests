@@ -50,16 +50,16 @@ fn version_of(opened: Store, id: DocumentId) -> Version {
 }
 
 // How often a document has a query's word, or none if its rules ignore that word.
-fn frequency(document: Document, tables: Rules, word: Str) -> Int? {
-  terms = plain_terms(document, tables)
-  tables.terms(document.language, word).map(wanted => terms.count(term => term == wanted)).min()
+fn frequency(document: Document, rules: Rules, word: Str) -> Int? {
+  terms = plain_terms(document, rules)
+  rules.terms(document.language, word).map(wanted => terms.count(term => term == wanted)).min()
 }
 
 // The same for a phrase. The terms are written out between spaces, and searched as text.
-fn phrase_frequency(document: Document, tables: Rules, words: [Text]) -> Int? {
+fn phrase_frequency(document: Document, rules: Rules, words: [Text]) -> Int? {
   texts: List<Text> = [words.join(" "), document.title, document.text]
   spelled = texts.map(
-    text => text.words().list().flat_map(word => tables.terms(document.language, word)).join(" ")
+    text => text.words().list().flat_map(word => rules.terms(document.language, word)).join(" ")
   )
   if spelled[0].is_empty() { return none }
 
@@ -87,13 +87,13 @@ fn bm25(seen: Seen, peers: [Seen]) -> F64 {
 fn expected_hits(opened: Store, model: Model, query: Query) -> Map<DocumentId, Hit> {
   everything = model.documents.map((id, document) => {
     version = version_of(opened, id)
-    tables = model.versions[version - 1]
+    rules = model.versions[version - 1]
     frequencies = query.clauses.map(wanted => match wanted {
-      :word(word) => frequency(document, tables, word)
-      :phrase(words) => phrase_frequency(document, tables, words)
+      :word(word) => frequency(document, rules, word)
+      :phrase(words) => phrase_frequency(document, rules, words)
     })
 
-    Seen { document, version, length: plain_terms(document, tables).size, frequencies }
+    Seen { document, version, length: plain_terms(document, rules).size, frequencies }
   })
 
   var hits = Map<DocumentId, Hit>()

@@ -24,13 +24,13 @@ pub spec fn has_matches_of(
   number: SegmentNumber,
   sealed: Segment,
   languages: Set<Language>,
-  tables: Rules,
+  rules: Rules,
   clauses: [Clause],
 ) -> Bool {
   every slot, document in sealed.documents {
     found = matches.get((number, slot))
     if languages.has(document.language) {
-      is_match(found, loose_counts(document, tables, clauses))
+      is_match(found, loose_counts(document, rules, clauses))
     } else {
       found is none
     }
@@ -42,7 +42,7 @@ pub fn add_matches(
   store: Store,
   number: SegmentNumber,
   languages: Set<Language>,
-  tables: Rules,
+  rules: Rules,
   clauses: [Clause],
   edit matches: Matches,
 ) {
@@ -56,8 +56,8 @@ pub fn add_matches(
     if succeeds
         and reads_back(contents)
         and contents.segments.get(number) is some(sealed)
-        and sealed.is_index_by(tables) {
-      has_matches_of(matches, number, sealed, languages, tables, clauses)
+        and sealed.is_index_by(rules) {
+      has_matches_of(matches, number, sealed, languages, rules, clauses)
     }
   }
 
@@ -66,11 +66,11 @@ pub fn add_matches(
     invariant every contents: Contents {
       if reads_back(contents)
           and contents.segments.get(number) is some(sealed)
-          and sealed.is_index_by(tables) {
+          and sealed.is_index_by(rules) {
         every slot, document in sealed.documents {
           found = matches.get((number, slot))
           if languages.has(document.language) and not _rest.has(document.language) {
-            is_match(found, loose_counts(document, tables, clauses))
+            is_match(found, loose_counts(document, rules, clauses))
           } else {
             found is none
           }
@@ -78,7 +78,7 @@ pub fn add_matches(
       }
     }
 
-    put_all(find(file, language, tables, clauses), number, edit matches)
+    put_all(find(file, language, rules, clauses), number, edit matches)
   }
 }
 
@@ -114,17 +114,17 @@ spec fn rarest(sealed: Segment, language: Language, terms: [Text], slot: Slot) -
 fn find(
   file: SegmentFile,
   language: Language,
-  tables: Rules,
+  rules: Rules,
   clauses: [Clause],
 ) -> Map<Slot, Match> {
   claim every contents: Contents {
     if succeeds
         and reads_back(contents)
         and contents.segments.get(file.number()) is some(sealed)
-        and sealed.is_index_by(tables) {
+        and sealed.is_index_by(rules) {
       every slot, document in sealed.documents {
         if document.language == language {
-          is_match(result.get(slot), loose_counts(document, tables, clauses))
+          is_match(result.get(slot), loose_counts(document, rules, clauses))
         } else {
           not result.has(slot)
         }
@@ -132,21 +132,21 @@ fn find(
     }
   }
 
-  reading = clause.read_all(clauses, tables, language)
+  reading = clause.read_all(clauses, rules, language)
   found = count_words(file, language, reading)
   prove every sealed: Segment {
     every slot, document in sealed.documents {
-      if sealed.is_index_by(tables)
+      if sealed.is_index_by(rules)
           and is_match(found.get(slot), counts_in(sealed, language, reading, slot)) {
         if document.language == language {
-          is_match(found.get(slot), loose_counts(document, tables, clauses))
+          is_match(found.get(slot), loose_counts(document, rules, clauses))
         } else {
           not found.has(slot)
         }
       }
     }
   } by {
-    postings_give_counts(sealed, slot, tables, language, clauses, reading)
+    postings_give_counts(sealed, slot, rules, language, clauses, reading)
   }
 
   found
@@ -159,30 +159,30 @@ spec fn counts_in(sealed: Segment, language: Language, reading: Reading, slot: S
 proof fn postings_give_counts(
   sealed: Segment,
   slot: Slot,
-  tables: Rules,
+  rules: Rules,
   language: Language,
   clauses: [Clause],
   reading: Reading,
 ) {
-  require sealed.is_index_by(tables), slot < sealed.documents.size
-  require clause.is_reading(reading, clauses, tables, language)
+  require sealed.is_index_by(rules), slot < sealed.documents.size
+  require clause.is_reading(reading, clauses, rules, language)
 
   spec document = sealed.documents[slot]
   spec counts = counts_in(sealed, language, reading, slot)
   claim if document.language == language {
-    counts == loose_counts(document, tables, clauses)
+    counts == loose_counts(document, rules, clauses)
   } else {
     is_match(none, counts)
   }
 
   prove every term: Text {
     tally(sealed.postings, :one_term(language, term), slot)
-      == model.frequency(document, tables, :one_term(language, term))
+      == model.frequency(document, rules, :one_term(language, term))
   }
 
   prove every term: Text {
     document.language == language
-      or model.frequency(document, tables, :one_term(language, term)) == 0
+      or model.frequency(document, rules, :one_term(language, term)) == 0
   }
 }
 

@@ -13,14 +13,14 @@ pub data Word { spelling: Text, is_marked: Bool }
 pub data Passage { words: List<Word>, omits_start: Bool, omits_end: Bool }
 
 // Returns none if the text has no word.
-pub fn Passage.of(document: Document, tables: Rules, clauses: [Clause]) -> Passage? {
+pub fn Passage.of(document: Document, rules: Rules, clauses: [Clause]) -> Passage? {
   words = analysis.original_words(document.text)
   if words.is_empty() { return none }
 
-  terms_by_word = words.map(word => tables.terms(document.language, word))
+  terms_by_word = words.map(word => rules.terms(document.language, word))
   var phrases = List<List<Text>>(), unquoted = Set<Text>()
   for wanted in clauses {
-    terms = wanted.terms(tables, document.language)
+    terms = wanted.terms(rules, document.language)
     match wanted {
       :word(_) => unquoted.extend(terms)
       :phrase(_) => phrases.push(terms)

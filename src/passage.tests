@@ -35,20 +35,20 @@ test "a phrase marks just the words that give it a term, and an unquoted word an
   expect shown("x b-c", "a-b") == "x [b-c]"
 }
 
-// A slow model, which follows the ticket's words.
-fn expected(words: [Str], unquoted: Str, phrases: [Text], tables: Rules) -> Text? {
+// A slow model, which follows README.md's description of `--passages`.
+fn expected(words: [Str], unquoted: Str, phrases: [Text], rules: Rules) -> Text? {
   if words.is_empty() { return none }
 
   var terms = List<(Text, Int)>()
   for at, word in words {
-    for term in tables.terms("en", word) { terms.push((term, at)) }
+    for term in rules.terms("en", word) { terms.push((term, at)) }
   }
 
   var marked = List<Int>(), phrase_starts = List<Int>()
   for position, (term, at) in terms {
-    if tables.terms("en", unquoted).has(term) { marked.push(at) }
+    if rules.terms("en", unquoted).has(term) { marked.push(at) }
     for quoted in phrases {
-      wanted = quoted.words().list().flat_map(word => tables.terms("en", word))
+      wanted = quoted.words().list().flat_map(word => rules.terms("en", word))
       run = terms[position..].first_items(wanted.size)
       if not wanted.is_empty() and run.map(pair => pair.0) == wanted {
         phrase_starts.push(at)

@@ -42,13 +42,13 @@ pub spec fn refines(
   before: Match?,
   after: Match?,
   document: Document,
-  tables: Rules,
+  rules: Rules,
   clauses: [Clause],
 ) -> Bool {
   opaque
   (before is not none or after is none)
-    and if is_match(before, loose_counts(document, tables, clauses)) {
-      is_match(after, clause_counts(document, tables, clauses))
+    and if is_match(before, loose_counts(document, rules, clauses)) {
+      is_match(after, clause_counts(document, rules, clauses))
     }
 }
 
@@ -65,10 +65,10 @@ pub fn settle(store: Store, clauses: [Clause], loaded: Map<Version, Rules>, edit
     }
   }
 
-  prove every found: Match?, document: Document, tables: Rules {
-    if needs_no_reading(found, clauses) { refines(found, found, document, tables, clauses) }
+  prove every found: Match?, document: Document, rules: Rules {
+    if needs_no_reading(found, clauses) { refines(found, found, document, rules, clauses) }
   } by {
-    unread_is_exact(found, document, tables, clauses)
+    unread_is_exact(found, document, rules, clauses)
   }
 
   prove every contents: Contents {
@@ -94,15 +94,15 @@ pub fn settle(store: Store, clauses: [Clause], loaded: Map<Version, Rules>, edit
       }
     }
 
-    tables = loaded[store.catalog.segments[number].version]
-    settle_documents(store.documents(ids), store.catalog, tables, clauses, edit matches)
+    rules = loaded[store.catalog.segments[number].version]
+    settle_documents(store.documents(ids), store.catalog, rules, clauses, edit matches)
   }
 }
 
 fn settle_documents(
   documents: Map<DocumentId, Document>,
   catalog: Catalog,
-  tables: Rules,
+  rules: Rules,
   clauses: [Clause],
   edit matches: Matches,
 ) {
@@ -110,7 +110,7 @@ fn settle_documents(
     every id, home in catalog.homes {
       place = (home.segment, home.slot)
       if documents.has(id) {
-        refines((old matches).get(place), matches.get(place), documents[id], tables, clauses)
+        refines((old matches).get(place), matches.get(place), documents[id], rules, clauses)
       } else {
         matches.get(place) == (old matches).get(place)
       }
@@ -122,7 +122,7 @@ fn settle_documents(
       every id, home in catalog.homes {
         place = (home.segment, home.slot)
         if documents.has(id) and not _rest.has(id) {
-          refines((old matches).get(place), matches.get(place), documents[id], tables, clauses)
+          refines((old matches).get(place), matches.get(place), documents[id], rules, clauses)
         } else {
           matches.get(place) == (old matches).get(place)
         }
@@ -131,7 +131,7 @@ fn settle_documents(
 
     home = catalog.homes[next]
     place = (home.segment, home.slot)
-    if recount(matches[place], document, tables, clauses) is some(exact) {
+    if recount(matches[place], document, rules, clauses) is some(exact) {
       matches[place] = exact
     } else {
       _ = matches.swap_remove(place)
@@ -194,27 +194,27 @@ fn is_unsettled(wanted: Clause, count: Int?) -> Bool {
 }
 
 // Returns none if the document turns out to have no clause at all.
-fn recount(loose: Match, document: Document, tables: Rules, clauses: [Clause]) -> Match? {
-  claim refines(loose, result, document, tables, clauses)
+fn recount(loose: Match, document: Document, rules: Rules, clauses: [Clause]) -> Match? {
+  claim refines(loose, result, document, rules, clauses)
 
-  prove every wanted in clauses { is_exact_if_absent(document, tables, wanted) } by {
-    absence_is_exact(document, tables, wanted)
+  prove every wanted in clauses { is_exact_if_absent(document, rules, wanted) } by {
+    absence_is_exact(document, rules, wanted)
   }
 
-  title = terms_in(document.title, tables, document.language)
-  text = terms_in(document.text, tables, document.language)
+  title = terms_in(document.title, rules, document.language)
+  text = terms_in(document.text, rules, document.language)
   var exact = loose
   for at, wanted in clauses {
     invariant exact.size == loose.size
-    invariant if loose == loose_counts(document, tables, clauses) {
+    invariant if loose == loose_counts(document, rules, clauses) {
       every other, count in exact {
         count
-          == if other < at { clause_count(document, tables, clauses[other]) } else { loose[other] }
+          == if other < at { clause_count(document, rules, clauses[other]) } else { loose[other] }
       }
     }
 
     if is_unsettled(wanted, loose[at]) {
-      phrase = wanted.terms(tables, document.language)
+      phrase = wanted.terms(rules, document.language)
       exact[at] = starts(phrase, title).size + starts(phrase, text).size
     }
   }
@@ -222,10 +222,10 @@ fn recount(loose: Match, document: Document, tables: Rules, clauses: [Clause]) -
   if exact.any(count => count is some(n) and n > 0) { exact } else { none }
 }
 
-fn terms_in(text: Str, tables: Rules, language: Language) -> List<Text> {
-  claim result == text_terms(tables, language, text)
+fn terms_in(text: Str, rules: Rules, language: Language) -> List<Text> {
+  claim result == text_terms(rules, language, text)
 
-  analysis.original_words(text).flat_map(word => tables.terms(language, word))
+  analysis.original_words(text).flat_map(word => rules.terms(language, word))
 }
 
 // Returns each place in `terms` where the phrase starts, overlaps included.

@@ -92,8 +92,8 @@ pub fn documents_of(samples: [SampleDocument]) -> List<Document> {
 pub fn english(id: DocumentId, text: Str) -> Document { Document { id, language: "en", text } }
 
 // A document's terms, worked out with no index.
-pub fn plain_terms(document: Document, tables: Rules) -> List<Text> {
+pub fn plain_terms(document: Document, rules: Rules) -> List<Text> {
   "{document.title} {document.text}".words()
     .list()
-    .flat_map(word => { tables.terms(document.language, word) })
+    .flat_map(word => { rules.terms(document.language, word) })
 }

@@ -60,8 +60,8 @@ spec fn has_passages(answer: Answer, contents: Contents, catalog: Catalog, query
 }
 
 // For claims, as in the model.
-fn known_passage(document: Document, tables: Rules, query: Query) -> (Passage?)? {
-  some(passage_for(document, tables, query))
+fn known_passage(document: Document, rules: Rules, query: Query) -> (Passage?)? {
+  some(passage_for(document, rules, query))
 }
 
 spec fn shows(
@@ -132,8 +132,8 @@ pub fn run(store: Store, query: Query) -> Answer {
   Answer { readings, best, passages, total: hits.size }
 }
 
-fn passage_for(document: Document, tables: Rules, query: Query) -> Passage? {
-  if query.wants_passages { Passage.of(document, tables, query.clauses) } else { none }
+fn passage_for(document: Document, rules: Rules, query: Query) -> Passage? {
+  if query.wants_passages { Passage.of(document, rules, query.clauses) } else { none }
 }
 
 // A segment from another store may have words in a document that the catalog says has none.
@@ -248,12 +248,12 @@ fn find_loose_matches(
 
     version = store.catalog.segments[number].version
     if not loaded.has(version) { loaded[version] = store.rules(version) }
-    tables = loaded[version]
+    rules = loaded[version]
     for language in languages {
-      readings[(version, language)] = clause.read_all(clauses, tables, language)
+      readings[(version, language)] = clause.read_all(clauses, rules, language)
     }
 
-    matching.add_matches(store, number, languages, tables, clauses, edit matches)
+    matching.add_matches(store, number, languages, rules, clauses, edit matches)
   }
 
   matches

@@ -17,8 +17,8 @@ test "the postings have exactly the terms of each document" (
   given: List<SampleDocument>,
   lines: List<SampleRule>,
 ) {
-  tables = rules_of(lines)
-  built = build(documents_of(given), tables, 1)
+  rules = rules_of(lines)
+  built = build(documents_of(given), rules, 1)
   expect built.postings.map(postings => (postings.language, postings.term)).is_sorted()
   for slot, document in built.documents {
     indexed = built.postings
@@ -26,7 +26,7 @@ test "the postings have exactly the terms of each document" (
       .flat_map(
         postings => List.filled(postings.occurrences.count(at => at == slot), postings.term)
       )
-    expect indexed == plain_terms(document, tables).sorted()
+    expect indexed == plain_terms(document, rules).sorted()
     expect built.lengths()[slot] == indexed.size
   }
 }

@@ -17,9 +17,9 @@ pub fn verify(store: Store) {
   // Every rule file is checked, but only those in use are kept, since each may hold a dictionary.
   var in_use = Map<Version, Rules>()
   for version in 1..=store.catalog.version {
-    tables = store.rules(version)
+    rules = store.rules(version)
     if store.catalog.segments.any((_, entry) => entry.version == version) {
-      in_use[version] = tables
+      in_use[version] = rules
     }
   }
 
