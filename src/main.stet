@@ -187,7 +187,7 @@ fn find(folder: Path, text: Str, options: SearchOptions) -> Text {
   query = search.Query {
     clauses: parse_clauses(text),
     language: options.language.map(tag => parse_language(tag)),
-    need: if options.any { :any_word } else { :every_word },
+    need: if options.any { :any_clause } else { :every_clause },
     limit: options.limit,
     wants_passages: options.passages,
   }

@@ -102,7 +102,7 @@ fn expected_hits(opened: Store, model: Model, query: Query) -> Map<DocumentId, H
 
     for seen in peers {
       outcomes = seen.frequencies.filter_map(count => count.map(n => n > 0))
-      if outcomes.has(true) and (query.need is :any_word or not outcomes.has(false)) {
+      if outcomes.has(true) and (query.need is :any_clause or not outcomes.has(false)) {
         id = seen.document.id
         hits[id] = Hit { id, version: seen.version, score: bm25(seen, peers) }
       }

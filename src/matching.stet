@@ -133,7 +133,7 @@ fn find(
   }
 
   reading = clause.read_all(clauses, rules, language)
-  found = count_words(file, language, reading)
+  found = count_clauses(file, language, reading)
   prove every sealed: Segment {
     every slot, document in sealed.documents {
       if sealed.is_index_by(rules)
@@ -186,7 +186,7 @@ proof fn postings_give_counts(
   }
 }
 
-fn count_words(file: SegmentFile, language: Language, reading: Reading) -> Map<Slot, Match> {
+fn count_clauses(file: SegmentFile, language: Language, reading: Reading) -> Map<Slot, Match> {
   claim every contents: Contents, slot: Slot {
     if succeeds and reads_back(contents) and contents.segments.get(file.number()) is some(sealed) {
       is_match(result.get(slot), counts_in(sealed, language, reading, slot))
@@ -195,16 +195,16 @@ fn count_words(file: SegmentFile, language: Language, reading: Reading) -> Map<S
 
   no_match: Match = reading.map(terms => if terms.is_empty() { none } else { 0 })
   var matches = Map<Slot, Match>()
-  for word_at, terms in reading {
+  for clause_at, terms in reading {
     invariant every _, found in matches { found.size == reading.size }
     invariant every contents: Contents, slot: Slot {
       if reads_back(contents) and contents.segments.get(file.number()) is some(sealed) {
-        matches.has(slot) == (any at in 0..word_at {
+        matches.has(slot) == (any at in 0..clause_at {
           rarest(sealed, language, reading[at], slot) is some(n) and n > 0
         })
           and every at, count in matches.get(slot) else no_match {
             count
-              == if at < word_at {
+              == if at < clause_at {
                 rarest(sealed, language, reading[at], slot)
               } else {
                 no_match[at]
@@ -213,27 +213,32 @@ fn count_words(file: SegmentFile, language: Language, reading: Reading) -> Map<S
       }
     }
 
-    record(count_word(file, language, terms), word_at, no_match, edit matches)
+    record(count_clause(file, language, terms), clause_at, no_match, edit matches)
   }
 
   matches
 }
 
-// Fills in one word's counts. A document that had no match yet starts from `no_match`.
-fn record(counts: Map<Slot, Int>, word_at: Size, no_match: Match, edit matches: Map<Slot, Match>) {
-  proved require word_at < no_match.size
+// Fills in one clause's counts. A document that had no match yet starts from `no_match`.
+fn record(
+  counts: Map<Slot, Int>,
+  clause_at: Size,
+  no_match: Match,
+  edit matches: Map<Slot, Match>,
+) {
+  proved require clause_at < no_match.size
     and every _, found in matches { found.size == no_match.size }
 
   claim every slot: Slot {
     if counts.get(slot) is some(count) {
       matches.get(slot) is some(found)
-        and found == ((old matches).get(slot) else no_match).with_item_at(word_at, count)
+        and found == ((old matches).get(slot) else no_match).with_item_at(clause_at, count)
     } else {
       matches.get(slot) == (old matches).get(slot)
     }
   }
 
-  for slot, count in counts { matches.get_or_insert(slot, no_match)[word_at] = count }
+  for slot, count in counts { matches.get_or_insert(slot, no_match)[clause_at] = count }
 }
 
 // A count of 0 is left out.
@@ -241,8 +246,8 @@ spec fn has_count(counts: Map<Slot, Int>, slot: Slot, count: Int) -> Bool {
   if counts.get(slot) is some(found) { found == count and count > 0 } else { count == 0 }
 }
 
-// A word that's split into several terms occurs in a document as often as the rarest of them.
-fn count_word(file: SegmentFile, language: Language, terms: [Text]) -> Map<Slot, Int> {
+// A clause that has several terms occurs in a document as often as the rarest of them.
+fn count_clause(file: SegmentFile, language: Language, terms: [Text]) -> Map<Slot, Int> {
   claim every contents: Contents, slot: Slot {
     if succeeds and reads_back(contents) and contents.segments.get(file.number()) is some(sealed) {
       has_count(result, slot, rarest(sealed, language, terms, slot) else 0)

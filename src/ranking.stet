@@ -1,8 +1,8 @@
 // Decides which matches are results, and scores them by BM25.
 //
-// Everything is counted for each word of the query, and not for each term, so that scores are
+// Everything is counted for each clause of the query, and not for each term, so that scores are
 // comparable across rule versions. And only current documents are counted, so that a score doesn't
-// depend on the store's history or on how it's divided into segments. Here a phrase is one word.
+// depend on the store's history or on how it's divided into segments.
 part proofs/ranking
 
 import ./catalog { Catalog, Home }
@@ -11,13 +11,13 @@ import ./language { Language }
 import ./rules { Version }
 import ./segment { SegmentNumber, Slot }
 
-// How often a document has each word of the query. It's none for a word that its rules ignore.
+// How often a document has each clause of the query. It's none for one that its rules ignore.
 pub type Match = List<Int?>
 pub type Matches = Map<(SegmentNumber, Slot), Match>
 
-pub type Need = every_word | any_word
+pub type Need = every_clause | any_clause
 
-// A document that has a word has a length, so there's no 0 / 0. A NaN would leave the order open.
+// A document that matches has a length, so there's no 0 / 0. A NaN would leave the order open.
 pub type Score = F64 where not it.is_nan()
 
 pub data Hit { id: DocumentId, version: Version, score: Score }
@@ -26,22 +26,22 @@ pub data Hit { id: DocumentId, version: Version, score: Score }
 const saturation = 1.2
 const length_weight = 0.75
 
-pub spec fn has_needed_words(found: [Int?], need: Need) -> Bool {
+pub spec fn has_needed_clauses(found: [Int?], need: Need) -> Bool {
   has_one = any count in found { count is some(n) and n > 0 }
   match need {
-    :any_word => has_one
-    :every_word => has_one and every count in found { count != 0 }
+    :any_clause => has_one
+    :every_clause => has_one and every count in found { count != 0 }
   }
 }
 
 fn meets(found: Match, need: Need) -> Bool {
-  claim result == has_needed_words(found, need)
+  claim result == has_needed_clauses(found, need)
 
-  found.any(count => count is some(n) and n > 0) and (need is :any_word or not found.has(0))
+  found.any(count => count is some(n) and n > 0) and (need is :any_clause or not found.has(0))
 }
 
 pub spec fn is_result(home: Home, matches: Matches, need: Need) -> Bool {
-  matches.get((home.segment, home.slot)) is some(found) and has_needed_words(found, need)
+  matches.get((home.segment, home.slot)) is some(found) and has_needed_clauses(found, need)
 }
 
 spec fn is_right(hit: Hit, catalog: Catalog, matches: Matches, need: Need) -> Bool {
@@ -143,9 +143,9 @@ pub fn rank(catalog: Catalog, matches: Matches, need: Need) -> List<Hit> {
 }
 
 // Counts over the current documents of one language.
-type Statistics { documents: Int = 0, total_length: Int = 0, documents_with_word: List<Int> = [] }
+type Statistics { documents: Int = 0, total_length: Int = 0, documents_with_clause: List<Int> = [] }
 
-spec fn Evidence.has_word(self, at: Size) -> Bool {
+spec fn Evidence.has_clause(self, at: Size) -> Bool {
   @found is some(found) and at < found.size and found[at] is some(n) and n > 0
 }
 
@@ -154,9 +154,9 @@ spec fn Statistics.are_of(self, all: [Evidence], language: Language) -> Bool {
   @documents == all.count(one => one.language == language)
     and @total_length == all.sum(one => if one.language == language { one.length } else { 0 })
     and every at: Size {
-      (@documents_with_word.get(at) else 0)
-          == all.count(one => one.language == language and one.has_word(at))
-        and (at < @documents_with_word.size) == all.any(
+      (@documents_with_clause.get(at) else 0)
+          == all.count(one => one.language == language and one.has_clause(at))
+        and (at < @documents_with_clause.size) == all.any(
           one => one.language == language and one.found is some(found) and at < found.size
         )
     }
@@ -185,19 +185,20 @@ fn statistics_by_language(catalog: Catalog, matches: Matches) -> Map<Language, S
 fn Statistics.add(edit self, home: Home, matches: Matches) {
   spec evidence = evidence_for(home, matches)
   claim @documents == old @documents + 1 and @total_length == old @total_length + home.length
-  claim @documents_with_word.size == max(old @documents_with_word.size, evidence.found?.size else 0)
+  claim @documents_with_clause.size
+    == max(old @documents_with_clause.size, evidence.found?.size else 0)
   claim every at: Size {
-    (@documents_with_word.get(at) else 0)
-      == ((old @documents_with_word).get(at) else 0) + Int(evidence.has_word(at))
+    (@documents_with_clause.get(at) else 0)
+      == ((old @documents_with_clause).get(at) else 0) + Int(evidence.has_clause(at))
   }
 
   @documents += 1
   @total_length += home.length
 
   found = matches.get((home.segment, home.slot)) else return
-  @documents_with_word.grow_to(found.size, 0)
-  for word_at, count in found {
-    if count is some(n) and n > 0 { @documents_with_word[word_at] += 1 }
+  @documents_with_clause.grow_to(found.size, 0)
+  for clause_at, count in found {
+    if count is some(n) and n > 0 { @documents_with_clause[clause_at] += 1 }
   }
 }
 
@@ -205,9 +206,9 @@ fn Statistics.score(self, found: Match, length: Size) -> F64 {
   relative_length = F64(length) * F64(@documents) / F64(@total_length)
   damping = saturation * (1.0 - length_weight + length_weight * relative_length)
   var score = 0.0
-  for word_at, count in found {
+  for clause_at, count in found {
     frequency = F64(count else continue)
-    having = F64(@documents_with_word[word_at])
+    having = F64(@documents_with_clause[clause_at])
     rarity = (1.0 + (F64(@documents) - having + 0.5) / (having + 0.5)).ln()
     score += rarity * frequency * (saturation + 1.0) / (frequency + damping)
   }

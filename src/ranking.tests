@@ -9,7 +9,7 @@ fn sample_catalog() -> Catalog {
   sample
 }
 
-fn ranked(take matches: List<((SegmentNumber, Slot), Match)>, need: Need = :every_word) -> Text {
+fn ranked(take matches: List<((SegmentNumber, Slot), Match)>, need: Need = :every_clause) -> Text {
   hits = rank(sample_catalog(), Map.of_pairs(matches), need)
   hits.map(hit => "{hit.id} {hit.score.to_fixed(3)}").join(", ")
 }
@@ -30,7 +30,7 @@ test "an ignored word isn't needed, and isn't enough" {
   expect ranked([((1, 1), [1, none])]) == "b 1.136"
   expect ranked([((1, 1), [none])], each(Need.all)) == ""
   expect ranked([((1, 1), [1, 0])]) == ""
-  expect ranked([((1, 1), [1, 0])], :any_word) == "b 1.136"
+  expect ranked([((1, 1), [1, 0])], :any_clause) == "b 1.136"
 }
 
 // Ranks documents with these lengths and matches, and returns their positions, best first.
@@ -40,7 +40,7 @@ fn order_of(documents: [(Int, Match)]) -> List<Int> {
   var sample = Catalog(), matches: Matches = Map()
   sample.admit(segment.build(texts, rules_of([]), 1))
   for slot, (_, found) in documents { matches[(1, slot)] = found }
-  rank(sample, matches, :any_word).map(hit => Int(sample.homes[hit.id].slot))
+  rank(sample, matches, :any_clause).map(hit => Int(sample.homes[hit.id].slot))
 }
 
 test "the results for one word are in the order that exact arithmetic gives" {

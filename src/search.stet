@@ -38,7 +38,7 @@ spec fn is_wanted(id: DocumentId, contents: Contents, catalog: Catalog, query: Q
   contents.document(catalog, id) is some(document)
     and (query.language is none or query.language == document.language)
     and contents.rules_for(catalog, id) is some(own)
-    and ranking.has_needed_words(clause_counts(document, own, query.clauses), query.need)
+    and ranking.has_needed_clauses(clause_counts(document, own, query.clauses), query.need)
 }
 
 // The answer is the top of the ranking that the documents' own texts give.

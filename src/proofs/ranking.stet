@@ -89,6 +89,6 @@ proof fn statistics_ignore_order(
   claim identical(first, second)
 
   prove every at: Size {
-    (at < first.documents_with_word.size) == (at < second.documents_with_word.size)
+    (at < first.documents_with_clause.size) == (at < second.documents_with_clause.size)
   }
 }
