@@ -10,6 +10,11 @@ import ./segment { Segment, SegmentNumber, Slot }
 // Where a document's current copy is, and what ranking needs to know about it.
 pub data Home { segment: SegmentNumber, slot: Slot, language: Language, length: Size }
 
+// Where one copy of a document is, whether or not it's the current one.
+pub data Place { segment: SegmentNumber, slot: Slot }
+
+pub fn Home.place(self) -> Place { Place { segment: @segment, slot: @slot } }
+
 pub spec fn is_home_of(home: Home, id: DocumentId, sealed: Segment) -> Bool {
   sealed.documents.get(home.slot) is some(document)
     and document.id == id
@@ -52,8 +57,8 @@ pub spec fn Catalog.version_of(self, id: DocumentId) -> Version? {
 }
 
 // Whether this is where the document's current copy is.
-pub fn Catalog.is_at(self, id: DocumentId, number: SegmentNumber, slot: Slot) -> Bool {
-  @homes.get(id) is some(home) and home.segment == number and home.slot == slot
+pub fn Catalog.is_at(self, id: DocumentId, place: Place) -> Bool {
+  @homes.get(id) is some(home) and home.place() == place
 }
 
 // Returns the slots of each segment that hold a current copy.

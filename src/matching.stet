@@ -1,5 +1,6 @@
 // Counts a query's clauses in the documents of one segment, from its postings. Those don't say
 // where a term comes, so here a phrase is counted like a word that has the same terms.
+import ./catalog { Place }
 import ./clause { Clause, Reading }
 import ./contents { Contents }
 import ./language { Language }
@@ -28,7 +29,7 @@ pub spec fn has_matches_of(
   clauses: [Clause],
 ) -> Bool {
   every slot, document in sealed.documents {
-    found = matches.get((number, slot))
+    found = matches.get(Place { segment: number, slot })
     if languages.has(document.language) {
       is_match(found, loose_counts(document, rules, clauses))
     } else {
@@ -46,10 +47,10 @@ pub fn add_matches(
   clauses: [Clause],
   edit matches: Matches,
 ) {
-  proved require every key, _ in matches { key.0 != number }
+  proved require every place, _ in matches { place.segment != number }
 
-  claim every other: SegmentNumber, slot: Slot {
-    other == number or matches.get((other, slot)) == (old matches).get((other, slot))
+  claim every place: Place {
+    place.segment == number or matches.get(place) == (old matches).get(place)
   }
 
   claim every contents: Contents {
@@ -68,7 +69,7 @@ pub fn add_matches(
           and contents.segments.get(number) is some(sealed)
           and sealed.is_index_by(rules) {
         every slot, document in sealed.documents {
-          found = matches.get((number, slot))
+          found = matches.get(Place { segment: number, slot })
           if languages.has(document.language) and not _rest.has(document.language) {
             is_match(found, loose_counts(document, rules, clauses))
           } else {
@@ -83,26 +84,26 @@ pub fn add_matches(
 }
 
 fn put_all(by_slot: Map<Slot, Match>, number: SegmentNumber, edit matches: Matches) {
-  claim every other: SegmentNumber, slot: Slot {
-    matches.get((other, slot))
-      == if other == number and by_slot.has(slot) {
-        by_slot.get(slot)
+  claim every place: Place {
+    matches.get(place)
+      == if place.segment == number and by_slot.has(place.slot) {
+        by_slot.get(place.slot)
       } else {
-        (old matches).get((other, slot))
+        (old matches).get(place)
       }
   }
 
-  for at, found in by_slot {
-    invariant every other: SegmentNumber, slot: Slot {
-      matches.get((other, slot))
-        == if other == number and by_slot.has(slot) and not _rest.has(slot) {
-          by_slot.get(slot)
+  for slot, found in by_slot {
+    invariant every place: Place {
+      matches.get(place)
+        == if place.segment == number and by_slot.has(place.slot) and not _rest.has(place.slot) {
+          by_slot.get(place.slot)
         } else {
-          (old matches).get((other, slot))
+          (old matches).get(place)
         }
     }
 
-    matches[(number, at)] = found
+    matches[Place { segment: number, slot }] = found
   }
 }
 

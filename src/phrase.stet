@@ -14,7 +14,7 @@ import ./model {
 }
 import ./ranking { Match, Matches }
 import ./rules { Rules, Version }
-import ./segment { SegmentNumber, Slot }
+import ./segment { SegmentNumber }
 import ./store { Store, files_hold }
 
 // If the document's match had the loose counts before, it has the exact ones after.
@@ -29,13 +29,7 @@ pub spec fn is_settled(
   catalog.homes.get(id) is some(home)
     and contents.document(catalog, id) is some(document)
     and contents.rules_for(catalog, id) is some(own)
-    and refines(
-      before.get((home.segment, home.slot)),
-      after.get((home.segment, home.slot)),
-      document,
-      own,
-      clauses,
-    )
+    and refines(before.get(home.place()), after.get(home.place()), document, own, clauses)
 }
 
 pub spec fn refines(
@@ -81,7 +75,7 @@ pub fn settle(store: Store, clauses: [Clause], loaded: Map<Version, Rules>, edit
   for number, ids in unsettled {
     invariant every _, home in store.catalog.homes {
       if has_distinct_homes(store.catalog) and _rest.has(home.segment) {
-        matches.get((home.segment, home.slot)) == (old matches).get((home.segment, home.slot))
+        matches.get(home.place()) == (old matches).get(home.place())
       }
     }
 
@@ -108,7 +102,7 @@ fn settle_documents(
 ) {
   claim if has_distinct_homes(catalog) {
     every id, home in catalog.homes {
-      place = (home.segment, home.slot)
+      place = home.place()
       if documents.has(id) {
         refines((old matches).get(place), matches.get(place), documents[id], rules, clauses)
       } else {
@@ -120,7 +114,7 @@ fn settle_documents(
   for next, document in documents {
     invariant if has_distinct_homes(catalog) {
       every id, home in catalog.homes {
-        place = (home.segment, home.slot)
+        place = home.place()
         if documents.has(id) and not _rest.has(id) {
           refines((old matches).get(place), matches.get(place), documents[id], rules, clauses)
         } else {
@@ -130,7 +124,7 @@ fn settle_documents(
     }
 
     home = catalog.homes[next]
-    place = (home.segment, home.slot)
+    place = home.place()
     if recount(matches[place], document, rules, clauses) is some(exact) {
       matches[place] = exact
     } else {
@@ -141,9 +135,7 @@ fn settle_documents(
 
 spec fn has_distinct_homes(catalog: Catalog) -> Bool {
   every id, home in catalog.homes {
-    every other_id, other in catalog.homes {
-      id == other_id or home.segment != other.segment or home.slot != other.slot
-    }
+    every other_id, other in catalog.homes { id == other_id or home.place() != other.place() }
   }
 }
 
@@ -158,7 +150,7 @@ fn candidates(
 
   // The others are exact as they are.
   claim every id, home in catalog.homes {
-    found = matches.get((home.segment, home.slot))
+    found = matches.get(home.place())
     (result.get(home.segment) is some(ids) and ids.has(id)) or needs_no_reading(found, clauses)
   }
 
@@ -166,7 +158,7 @@ fn candidates(
 
   var by_segment = Map<SegmentNumber, List<DocumentId>>()
   for id, home in catalog.homes {
-    if may_have_phrase(matches.get((home.segment, home.slot)) else continue, clauses) {
+    if may_have_phrase(matches.get(home.place()) else continue, clauses) {
       by_segment.get_or_insert(home.segment, []).push(id)
     }
   }

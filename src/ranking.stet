@@ -5,15 +5,14 @@
 // depend on the store's history or on how it's divided into segments.
 part proofs/ranking
 
-import ./catalog { Catalog, Home }
+import ./catalog { Catalog, Home, Place }
 import ./document { DocumentId }
 import ./language { Language }
 import ./rules { Version }
-import ./segment { SegmentNumber, Slot }
 
 // How often a document has each clause of the query. It's none for one that its rules ignore.
 pub type Match = List<Int?>
-pub type Matches = Map<(SegmentNumber, Slot), Match>
+pub type Matches = Map<Place, Match>
 
 pub type Need = every_clause | any_clause
 
@@ -41,7 +40,7 @@ fn meets(found: Match, need: Need) -> Bool {
 }
 
 pub spec fn is_result(home: Home, matches: Matches, need: Need) -> Bool {
-  matches.get((home.segment, home.slot)) is some(found) and has_needed_clauses(found, need)
+  matches.get(home.place()) is some(found) and has_needed_clauses(found, need)
 }
 
 spec fn is_right(hit: Hit, catalog: Catalog, matches: Matches, need: Need) -> Bool {
@@ -54,11 +53,7 @@ spec fn is_right(hit: Hit, catalog: Catalog, matches: Matches, need: Need) -> Bo
 pub data Evidence { language: Language, length: Size, found: Match? }
 
 pub spec fn evidence_for(home: Home, matches: Matches) -> Evidence {
-  Evidence {
-    language: home.language,
-    length: home.length,
-    found: matches.get((home.segment, home.slot)),
-  }
+  Evidence { language: home.language, length: home.length, found: matches.get(home.place()) }
 }
 
 spec fn all_evidence(catalog: Catalog, matches: Matches) -> [Evidence] {
@@ -67,7 +62,7 @@ spec fn all_evidence(catalog: Catalog, matches: Matches) -> [Evidence] {
 
 spec fn has_its_score(hit: Hit, catalog: Catalog, matches: Matches) -> Bool {
   catalog.homes.get(hit.id) is some(home)
-    and matches.get((home.segment, home.slot)) is some(found)
+    and matches.get(home.place()) is some(found)
     and any statistics: Statistics {
       statistics.are_of(all_evidence(catalog, matches), home.language)
         and known_score(statistics, found, home.length) is some(score)
@@ -105,7 +100,7 @@ pub spec fn is_ranking(hits: [Hit], catalog: Catalog, matches: Matches, need: Ne
 // Returns the results, best first, and in the order of their ids if they tie.
 pub fn rank(catalog: Catalog, matches: Matches, need: Need) -> List<Hit> {
   proved require every _, home in catalog.homes {
-    if matches.has((home.segment, home.slot)) { home.length > 0 }
+    if matches.has(home.place()) { home.length > 0 }
   }
 
   // No document is listed twice, however many copies of it matched.
@@ -129,7 +124,7 @@ pub fn rank(catalog: Catalog, matches: Matches, need: Need) -> List<Hit> {
     invariant hits.size == catalog.homes.entry_list()[..catalog.homes.size - _rest.size()]
       .count(entry => is_result(entry.value, matches, need))
 
-    found = matches.get((home.segment, home.slot)) else continue
+    found = matches.get(home.place()) else continue
     if not meets(found, need) { continue }
 
     score = statistics[home.language].score(found, home.length)
@@ -195,7 +190,7 @@ fn Statistics.add(edit self, home: Home, matches: Matches) {
   @documents += 1
   @total_length += home.length
 
-  found = matches.get((home.segment, home.slot)) else return
+  found = matches.get(home.place()) else return
   @documents_with_clause.grow_to(found.size, 0)
   for clause_at, count in found {
     if count is some(n) and n > 0 { @documents_with_clause[clause_at] += 1 }

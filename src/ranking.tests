@@ -1,4 +1,5 @@
 import ./samples { english, rules_of }
+import ./segment { SegmentNumber, Slot }
 
 // The first segment has a, b and c, of 2, 2 and 5 terms. The second has a newer copy of a.
 fn sample_catalog() -> Catalog {
@@ -9,28 +10,29 @@ fn sample_catalog() -> Catalog {
   sample
 }
 
-fn ranked(take matches: List<((SegmentNumber, Slot), Match)>, need: Need = :every_clause) -> Text {
-  hits = rank(sample_catalog(), Map.of_pairs(matches), need)
+fn ranked(given: [(SegmentNumber, Slot, Match)], need: Need = :every_clause) -> Text {
+  matches = Map.of(given, ((number, slot, found)) => (Place { segment: number, slot }, found))
+  hits = rank(sample_catalog(), matches, need)
   hits.map(hit => "{hit.id} {hit.score.to_fixed(3)}").join(", ")
 }
 
 // The scores were worked out by hand. Here ln(1 + 2.5 / 1.5) * 2.2 / 1.9 is 1.136.
-expect ranked([((1, 1), [1])]) == "b 1.136"
+expect ranked([(1, 1, [1])]) == "b 1.136"
 
 test "a replaced copy is neither found nor counted" {
-  expect ranked([((1, 0), [1]), ((1, 1), [1])]) == "b 1.136"
+  expect ranked([(1, 0, [1]), (1, 1, [1])]) == "b 1.136"
 }
 
 test "shorter documents and more occurrences rank higher, and ids break ties" {
-  expect ranked([((1, 2), [1]), ((1, 1), [1]), ((2, 0), [1])]) == "a 0.155, b 0.155, c 0.105"
-  expect ranked([((1, 2), [5]), ((1, 1), [1])]) == "c 0.760, b 0.544"
+  expect ranked([(1, 2, [1]), (1, 1, [1]), (2, 0, [1])]) == "a 0.155, b 0.155, c 0.105"
+  expect ranked([(1, 2, [5]), (1, 1, [1])]) == "c 0.760, b 0.544"
 }
 
 test "an ignored word isn't needed, and isn't enough" {
-  expect ranked([((1, 1), [1, none])]) == "b 1.136"
-  expect ranked([((1, 1), [none])], each(Need.all)) == ""
-  expect ranked([((1, 1), [1, 0])]) == ""
-  expect ranked([((1, 1), [1, 0])], :any_clause) == "b 1.136"
+  expect ranked([(1, 1, [1, none])]) == "b 1.136"
+  expect ranked([(1, 1, [none])], each(Need.all)) == ""
+  expect ranked([(1, 1, [1, 0])]) == ""
+  expect ranked([(1, 1, [1, 0])], :any_clause) == "b 1.136"
 }
 
 // Ranks documents with these lengths and matches, and returns their positions, best first.
@@ -39,7 +41,7 @@ fn order_of(documents: [(Int, Match)]) -> List<Int> {
     List.filled_by(documents.size, at => english(at.zero_pad(4), "x ".repeat(documents[at].0)))
   var sample = Catalog(), matches: Matches = Map()
   sample.admit(segment.build(texts, rules_of([]), 1))
-  for slot, (_, found) in documents { matches[(1, slot)] = found }
+  for slot, (_, found) in documents { matches[Place { segment: 1, slot }] = found }
   rank(sample, matches, :any_clause).map(hit => Int(sample.homes[hit.id].slot))
 }
 

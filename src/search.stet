@@ -139,9 +139,7 @@ fn passage_for(document: Document, rules: Rules, query: Query) -> Passage? {
 // A segment from another store may have words in a document that the catalog says has none.
 fn check_lengths(store: Store, matches: Matches) {
   for _, home in store.catalog.homes {
-    if home.length == 0 and matches.has((home.segment, home.slot)) {
-      fail store.damaged_segment(home.segment)
-    }
+    if home.length == 0 and matches.has(home.place()) { fail store.damaged_segment(home.segment) }
   }
 }
 
@@ -170,7 +168,7 @@ spec fn have_counts(
   counts_of: fn(Document, Rules) -> [Int?],
 ) -> Bool {
   every id, home in catalog.homes {
-    found = matches.get((home.segment, home.slot))
+    found = matches.get(home.place())
     if only is none or only == home.language {
       contents.document(catalog, id) is some(document)
         and contents.rules_for(catalog, id) is some(own)
@@ -225,7 +223,10 @@ fn find_loose_matches(
   var matches: Matches = Map()
   wanted = languages_to_search(store.catalog, only)
   for number, languages in wanted {
-    invariant every key, _ in matches { wanted.has(key.0) and not _rest.has(key.0) }
+    invariant every place, _ in matches {
+      wanted.has(place.segment) and not _rest.has(place.segment)
+    }
+
     invariant every contents: Contents {
       if files_hold(contents) { contents.has_all_rules(loaded) }
     }

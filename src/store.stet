@@ -6,7 +6,7 @@ part store/publishing, store/reading, store/writing
 import file_trees
 import io
 import ./block
-import ./catalog { Catalog }
+import ./catalog { Catalog, Place }
 import ./contents { Contents, is_entry_of, review_updates_entry }
 import ./damage { Damaged }
 import ./document { Document, DocumentId }

@@ -27,7 +27,7 @@ pub fn Store.read_segment(self, number: SegmentNumber, slots: Set<Slot>) -> Segm
     every slot in slots {
       result.documents.get(slot) is some(document)
         and @catalog.homes.get(document.id) is some(home)
-        and (home.segment, home.slot) == (number, slot)
+        and home.place() == Place { segment: number, slot }
     }
   }
 
@@ -37,7 +37,8 @@ pub fn Store.read_segment(self, number: SegmentNumber, slots: Set<Slot>) -> Segm
 
   sealed = @open_segment(number).read_all()
   has_its_copies = slots.all(slot => {
-    sealed.documents.get(slot) is some(document) and @catalog.is_at(document.id, number, slot)
+    sealed.documents.get(slot) is some(document)
+      and @catalog.is_at(document.id, Place { segment: number, slot })
   })
 
   if not has_its_copies { fail @damaged_segment(number) }
