@@ -68,23 +68,11 @@ pub fn next_step(catalog: Catalog, batch_size: BatchSize) -> Step? {
   backlog = Backlog.of(catalog)
   if backlog.stale.is_empty() { return none }
   if backlog.affected.is_empty() {
-    return :repack(backlog.stale[..count_fitting(backlog.stale, catalog)])
+    // Each step rewrites the catalog, so a step for every small segment would be slow.
+    slots = catalog.current_slots()
+    sizes = backlog.stale.map(number => Size(slots[number].size))
+    return :repack(backlog.stale[..segment.count_fitting(sizes, segment.capacity)])
   }
 
   :reindex(backlog.affected.first_items(min(batch_size, segment.capacity)))
-}
-
-// Returns how many of the first segments' documents fit in one. Each step rewrites the catalog, so
-// a step for every small segment would be slow.
-fn count_fitting(numbers: [SegmentNumber], catalog: Catalog) -> Size {
-  claim min(1, numbers.size) <= result <= numbers.size
-
-  slots = catalog.current_slots()
-  var documents = 0
-  for at, number in numbers {
-    documents += slots[number].size
-    if at > 0 and documents > segment.capacity { return at }
-  }
-
-  numbers.size
 }

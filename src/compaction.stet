@@ -15,13 +15,7 @@ pub fn next_merge(catalog: Catalog, capacity: Size) -> List<SegmentNumber>? {
     .filter(number => catalog.segments[number].version == catalog.version)
     .sorted_by(number => slots[number].size)
 
-  var group = List<SegmentNumber>(), documents = 0
-  for number in candidates {
-    documents += slots[number].size
-    if documents > capacity { break }
-    group.push(number)
-  }
-
-  if group.size > 1 { return group }
+  count = segment.count_fitting(candidates.map(number => Size(slots[number].size)), capacity)
+  if count > 1 { return candidates[..count] }
   [try candidates.first_where(number => slots[number].size < catalog.segments[number].slots)]
 }

@@ -9,6 +9,20 @@ import ./rules { Rules, Version }
 // The most documents that are put in one segment.
 pub const capacity = 4096
 
+// Given how many documents each of some segments has, returns how many of the first ones fit in
+// `room` together. The first always counts, so that work on them can go on.
+pub fn count_fitting(sizes: [Size], room: Size) -> Size {
+  claim min(1, sizes.size) <= result <= sizes.size
+
+  var documents = 0
+  for at, size in sizes {
+    documents += size
+    if at > 0 and documents > room { return at }
+  }
+
+  sizes.size
+}
+
 // No two segments of a store ever have the same number.
 pub type SegmentNumber = Int where it >= 1
 
