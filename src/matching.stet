@@ -39,6 +39,7 @@ pub spec fn has_matches_of(
 }
 
 // Adds a match for each copy in this segment and these languages that has one of the clauses.
+// Returns how the clauses were read in each language.
 pub fn add_matches(
   store: Store,
   number: SegmentNumber,
@@ -46,7 +47,7 @@ pub fn add_matches(
   rules: Rules,
   clauses: [Clause],
   edit matches: Matches,
-) {
+) -> List<(Language, Reading)> {
   proved require every place, _ in matches { place.segment != number }
 
   claim every place: Place {
@@ -63,6 +64,7 @@ pub fn add_matches(
   }
 
   file = store.open_segment(number)
+  var readings = List<(Language, Reading)>()
   for language in languages {
     invariant every contents: Contents {
       if reads_back(contents)
@@ -79,8 +81,12 @@ pub fn add_matches(
       }
     }
 
-    put_all(find(file, language, rules, clauses), number, edit matches)
+    (reading, by_slot) = find(file, language, rules, clauses)
+    put_all(by_slot, number, edit matches)
+    readings.push((language, reading))
   }
+
+  readings
 }
 
 fn put_all(by_slot: Map<Slot, Match>, number: SegmentNumber, edit matches: Matches) {
@@ -111,13 +117,14 @@ spec fn rarest(sealed: Segment, language: Language, terms: [Text], slot: Slot) -
   model.least(terms.map(term => tally(sealed.postings, :one_term(language, term), slot)))
 }
 
-// Returns the documents that have any of the clauses, whether or not they're still current.
+// Returns how the rules read the clauses, and the documents that have any of them, whether or not
+// they're still current.
 fn find(
   file: SegmentFile,
   language: Language,
   rules: Rules,
   clauses: [Clause],
-) -> Map<Slot, Match> {
+) -> (Reading, Map<Slot, Match>) {
   claim every contents: Contents {
     if succeeds
         and reads_back(contents)
@@ -125,9 +132,9 @@ fn find(
         and sealed.is_index_by(rules) {
       every slot, document in sealed.documents {
         if document.language == language {
-          is_match(result.get(slot), loose_counts(document, rules, clauses))
+          is_match(result.1.get(slot), loose_counts(document, rules, clauses))
         } else {
-          not result.has(slot)
+          not result.1.has(slot)
         }
       }
     }
@@ -150,7 +157,7 @@ fn find(
     postings_give_counts(sealed, slot, rules, language, clauses, reading)
   }
 
-  found
+  (reading, found)
 }
 
 spec fn counts_in(sealed: Segment, language: Language, reading: Reading, slot: Slot) -> [Int?] {

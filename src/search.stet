@@ -249,12 +249,8 @@ fn find_loose_matches(
 
     version = store.catalog.segments[number].version
     if not loaded.has(version) { loaded[version] = store.rules(version) }
-    rules = loaded[version]
-    for language in languages {
-      readings[(version, language)] = clause.read_all(clauses, rules, language)
-    }
-
-    matching.add_matches(store, number, languages, rules, clauses, edit matches)
+    used = matching.add_matches(store, number, languages, loaded[version], clauses, edit matches)
+    for (language, reading) in take used { readings[(version, language)] = reading }
   }
 
   matches
