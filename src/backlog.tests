@@ -1,18 +1,15 @@
 import system { FakeDisk }
 import ./maintenance
-import ./review
+import ./sample_catalog { SampleCatalog, documents_by_size }
 import ./samples { english, rules_of }
 import ./store
 
 test "a step takes a whole batch, but never more than fits in a segment" {
-  documents = List.filled_by(segment.capacity + 1, at => english("d{at}", "forms"))
-  built = segment.build(documents, rules_of([]), 1)
-  var sample = Catalog()
-  sample.admit(built)
-  sample.publish(Map.of_pairs([(1, review.examine(built.vocabulary, rules_of([:plurals])))]))
+  var sample = SampleCatalog.of(documents_by_size([segment.capacity + 1], "forms"))
+  sample.publish([:plurals])
 
   (batch_size, expected) = each((7, 7), (4096, 4096), (4097, 4096), (Int.max_value(), 4096))
-  expect next_step(sample, batch_size) is some(:reindex(ids)) and ids.size == expected
+  expect next_step(sample.catalog, batch_size) is some(:reindex(ids)) and ids.size == expected
 }
 
 table SegmentSize | documents: Size {
@@ -31,9 +28,8 @@ test "the steps that repack are more than half full on average, and none overflo
 ) with Fs, Disk, FileInfo, FileControl = FakeDisk.new() {
   store.create("s", rules_of([]))
   store.change("s", (edit opened) => {
-    for at, size in sizes {
+    for kept in documents_by_size(sizes.map(size => size.documents), "") {
       // A segment is stale if it has a word that changes, even in a document that's been removed.
-      kept = List.filled_by(size.documents, slot => english("{at}.{slot}", ""))
       opened.seal(segment.build(kept + [english("gone", "forms")], rules_of([]), 1))
       expect opened.remove("gone")
     }

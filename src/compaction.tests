@@ -1,13 +1,7 @@
-import ./samples { english, rules_of }
+import ./sample_catalog { SampleCatalog, documents_by_size }
 
 fn with_sizes(sizes: [Size]) -> Catalog {
-  var sample = Catalog()
-  for at, size in sizes {
-    documents = List.filled_by(size, slot => english("{at + 1}.{slot}", "text"))
-    sample.admit(segment.build(documents, rules_of([]), 1))
-  }
-
-  sample
+  SampleCatalog.of(documents_by_size(sizes, "text")).catalog
 }
 
 expect next_merge(with_sizes([4, 2, 3, 1]), 6) == [4, 2, 3]

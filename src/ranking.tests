@@ -1,18 +1,16 @@
-import ./samples { english, rules_of }
+import ./sample_catalog { SampleCatalog }
+import ./samples { english }
 import ./segment { SegmentNumber, Slot }
 
 // The first segment has a, b and c, of 2, 2 and 5 terms. The second has a newer copy of a.
-fn sample_catalog() -> Catalog {
-  var sample = Catalog()
+fn three_documents() -> Catalog {
   documents = [english("a", "1 2"), english("b", "1 2"), english("c", "1 2 3 4 5")]
-  sample.admit(segment.build(documents, rules_of([]), 1))
-  sample.admit(segment.build([documents[0]], rules_of([]), 1))
-  sample
+  SampleCatalog.of([documents, [documents[0]]]).catalog
 }
 
 fn ranked(given: [(SegmentNumber, Slot, Match)], need: Need = :every_clause) -> Text {
   matches = Map.of(given, ((number, slot, found)) => (Place { segment: number, slot }, found))
-  hits = rank(sample_catalog(), matches, need)
+  hits = rank(three_documents(), matches, need)
   hits.map(hit => "{hit.id} {hit.score.to_fixed(3)}").join(", ")
 }
 
@@ -39,8 +37,8 @@ test "an ignored word isn't needed, and isn't enough" {
 fn order_of(documents: [(Int, Match)]) -> List<Int> {
   texts =
     List.filled_by(documents.size, at => english(at.zero_pad(4), "x ".repeat(documents[at].0)))
-  var sample = Catalog(), matches: Matches = Map()
-  sample.admit(segment.build(texts, rules_of([]), 1))
+  sample = SampleCatalog.of([texts]).catalog
+  var matches: Matches = Map()
   for slot, (_, found) in documents { matches[Place { segment: 1, slot }] = found }
   rank(sample, matches, :any_clause).map(hit => Int(sample.homes[hit.id].slot))
 }
