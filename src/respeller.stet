@@ -23,19 +23,10 @@ fn Replacement.apply(self, edit word: Text, rejoins_accents: Bool) {
 pub type Respeller {
   replacements: List<Replacement>,
   rejoins_accents: Bool,
-  // of the replacements that look for these letters, in order
-  positions: Map<List<u8>, List<Size>>,
-  sizes: Set<Size>,  // of those letters, in bytes
-  // the base letters that a replacement may tie to the one before, as they are or once replaced
-  tied: Set<Int>,
+  positions: Map<List<u8>, List<Size>>,  // of the replacements for these letters, in order
+  sizes: Set<Size>,                      // of those letters, in bytes
+  tied: Set<Int>,                        // the base letters that a word mustn't be cut before
 }
-
-// With no more replacements than this, trying each is quicker than cutting a word up.
-const few_replacements = 64
-
-// In a word of more bytes than this, about this many can be tried in the time of one lookup.
-const long_word_size = 4096
-const tries_per_lookup = 1024
 
 pub fn Respeller.of(
   take replacements: List<Replacement>,
@@ -50,16 +41,28 @@ pub fn Respeller.of(
   Respeller { tied: tied_letters(replacements), replacements, rejoins_accents, positions, sizes }
 }
 
+// A letter is tied if a replacement may come to match both it, or what it turns into, and the
+// letter before. So `replace ab = x` ties b, and an earlier `replace c = b` ties c too, since "ac"
+// becomes "ab". An accent is always tied, since it may join its letter.
+//
+// Only later replacements see what one leaves. Going backward, their ties are known when it's
+// reached, so one pass follows a chain of any length.
 fn tied_letters(replacements: [Replacement]) -> Set<Int> {
   var tied = Set<Int>()
   for replacement in reverse replacements {
-    exposes_tie = replacement.by.is_empty() or is_tied(replacement.by.char_list()[0], tied)
+    ties_first_letter = replacement.may_leave_tied_letter(tied)
     for at, c in replacement.letters.char_list() {
-      if at > 0 or exposes_tie { tied.add(accents.base_code(c)) }
+      if at > 0 or ties_first_letter { tied.add(accents.base_code(c)) }
     }
   }
 
   tied
+}
+
+// Whether a tied letter may end up where its letters began. If it drops them, whatever came after
+// them moves there.
+fn Replacement.may_leave_tied_letter(self, tied: Set<Int>) -> Bool {
+  @by.is_empty() or is_tied(@by.char_list()[0], tied)
 }
 
 // This goes by the base letter, since a replacement may give a letter an accent.
@@ -71,8 +74,7 @@ pub fn Respeller.is_empty(self) -> Bool { @replacements.is_empty() }
 
 // The word has to have been normalized.
 pub fn Respeller.respell(self, take word: Text) -> Text {
-  few = if word.size > long_word_size { tries_per_lookup * @sizes.size } else { few_replacements }
-  if @replacements.size > few { return @respell_by_stretches(word) }
+  if @are_lookups_quicker(word.size) { return @respell_by_stretches(word) }
 
   @try_each(edit word, 0)
   word
@@ -108,10 +110,10 @@ fn Respeller.respell_by_stretches(self, word: Str) -> Text {
 // A stretch is looked through again after each replacement. Once that would cost more than trying
 // them all, they're tried instead.
 fn Respeller.respell_stretch(self, edit stretch: Text) {
-  var passed: Size = 0, lookups = 0
+  var passed: Size = 0, spent = 0
   loop {
-    lookups += stretch.size * @sizes.size
-    if lookups > @replacements.size * (1 + stretch.size / tries_per_lookup) { break }
+    spent += @cost_of_looking_up(stretch.size)
+    if spent > @cost_of_trying_each(stretch.size) { break }
 
     position = @next_match(stretch, passed) else return
     @replacements[position].apply(edit stretch, @rejoins_accents)
@@ -133,4 +135,31 @@ fn Respeller.next_match(self, word: [u8], passed: Int) -> Size? {
   }
 
   first
+}
+
+// The rest chooses between lookups and trying each replacement. Both give the same word, so these
+// rough figures only affect speed. Costs are counted in lookups.
+
+// Trying a replacement is a scan for its letters, which covers this much in a lookup's time.
+const bytes_scanned_per_lookup = 1024
+
+// `next_match` makes a lookup at each byte, for each size that a replacement's letters have.
+fn Respeller.cost_of_looking_up(self, bytes: Size) -> Int { bytes * @sizes.size }
+
+// Starting a scan costs about one lookup, however short the text.
+fn Respeller.cost_of_trying_each(self, bytes: Size) -> Int {
+  @replacements.size * (1 + bytes / bytes_scanned_per_lookup)
+}
+
+// With no more replacements than this, trying each is quicker than cutting an ordinary word up.
+const few_replacements = 64
+
+// Past this many bytes, starting the scans hardly counts, so only the cost for each byte matters.
+const long_word_size = 4096
+
+fn Respeller.are_lookups_quicker(self, word_size: Size) -> Bool {
+  if word_size <= long_word_size { return @replacements.size > few_replacements }
+
+  // Each byte is either scanned once for every replacement, or looked up.
+  @replacements.size > bytes_scanned_per_lookup * @cost_of_looking_up(1)
 }
