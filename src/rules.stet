@@ -142,7 +142,7 @@ fn Outline.add(edit self, line_number: Int, untrimmed: Str, dialect: Dialect) {
     section.languages = parse_heading(line)
   } else if section.languages.is_empty() {
     fail Mistake.no_heading
-  } else if Keyword.of(line) == :replace {
+  } else if Keyword.replace.begins(line) {
     added = parse_rule(line, dialect).replacements()
     for tag in section.languages { @replacements.get_or_insert(tag, []).extend(added) }
   } else if @first_mistake is none {
@@ -170,18 +170,18 @@ table Keyword | text: Str  | lists_words: Bool | allows_hash: Bool {
   min_stem    | "min-stem" | false             | false
 }
 
-// Returns the keyword that's the first word of a trimmed line.
-fn Keyword.of(line: Str) -> Keyword? {
-  (first, _) = unicode.split_prefix_where(line, c => not c.is_space())
-  Keyword.all.first_where(keyword => keyword.text == first)
+// Whether this is the first word of a trimmed line.
+fn Keyword.begins(self, line: Str) -> Bool {
+  var rest = line.strip_prefix(@text) else return false
+  rest.next_char()?.is_space() else true
 }
 
 // A line of the form `KEYWORD WORD... [= RESULT...]`.
 type Rule { keyword: Keyword, words: List<Text>, results: List<Text>? }
 
 fn parse_rule(line: Str, dialect: Dialect) -> Rule {
-  keyword = Keyword.of(line)
   fields = unicode.words(line)
+  keyword = Keyword.all.first_where(known => known.text == fields[0])
   equals = fields.find("=")
   words_end = equals else fields.size
 
