@@ -274,7 +274,7 @@ The old store keeps whatever had been saved to it, which may be the whole change
   in the same way if its files have gone.
 - If files are copied into the store's own folder, as by `cp -r backup/. data`, a writer notices the new
   `catalog`, which it checks just before it saves or removes each file. It can't notice, and may damage the
-  newcomer, before that file has been copied, or in the instant between a check and that save or removal.
+  new store, before that file has been copied, or in the instant between a check and that save or removal.
 - Nor can it notice files that are copied in while it waits for its turn, or between two steps of `reindex` or
   `compact`, unless they're from before its last step. They look like another writer's change, so it works
   out its own change afresh from them.
